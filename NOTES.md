@@ -1,0 +1,35 @@
+# Notes
+
+## Open questions for the owner
+- **Does a written bid beat a live bid of the same amount?** The spec only settles ties between
+  written bids. Here, whoever bids an amount first holds it, so the room can win at exactly an
+  absent bidder's maximum.
+- **What does the higher of two written bids pay?** Here, as little as will win: the other's last
+  price step if it arrived first, and one step more if it arrived second. So leaving a higher
+  maximum never costs more, and the price gives no hint of it.
+- **Is a maximum between two steps bid in full?** Here it isn't. With steps of 100, a later 1,050
+  loses to an earlier 1,000, and the note says why.
+- **Does a budget bind a client's own live bids?** Here it does. A written maximum binds only the
+  house, so a client who turns up may bid past it in person.
+- **May a live bidder raise their own bid to meet the reserve?** Here they may, since they choose
+  to, and the lot could otherwise go unsold. Any other bid on top of one's own is refused.
+- **What if a lot's title names a person?** The catalogue is public, so notes quote titles as they
+  are. Blanking a name only when it's a bidder's would give that bidder away.
+
+## Rules that must always hold
+1. The house never bids more for me than my written maximum.
+2. No bid of mine is more than what's left of my budget, so my purchases never add up to more.
+3. I'm never made to outbid myself.
+4. I never lose to a later written bid at a price that mine could pay.
+5. My lot is never sold below its reserve.
+6. Nobody else's note gives away my name or my unspent maximum.
+7. My note gives the true reason that I lost, for every lot that I lost.
+
+## Other rules
+- Lots are sold in the order listed. A budget counts hammer prices, with no premium or tax.
+- The house bids first. The next live bid is heard only when no written bid has anything to add.
+- Of the written bids that can pay the asking price, the house uses the earliest.
+- The asking price is the standing bid plus the increment for that bid, or the reserve if that
+  comes sooner. With no bid yet, it's the opening price.
+- A written bid that can meet the reserve goes straight to it. Nobody bids for the seller.
+- A live bid may jump past the asking price. One below it is shown as refused, and changes nothing.
