@@ -15,16 +15,32 @@ pub fn Order.limit(self) -> Int {
   if @budget_left is some(left) { min(left, @maximum) } else { @maximum }
 }
 
-// The `book` has the earliest written bid first.
-pub data Auction { terms: Terms, book: List<Order> }
+pub type LiveChannel = Channel where it is not :written
+
+// A bid from the room or a telephone.
+pub data Call { paddle: Paddle, amount: Amount, channel: LiveChannel, budget_left: Int? = none }
+
+// The `book` has the earliest written bid first, and `calls` are in the order they were made.
+pub data Auction { terms: Terms, book: List<Order>, calls: List<Call> = [] }
+
+pub type Refusal = over_budget | already_leading | too_low
 
 pub type Move =
-  | raise       // The house bids the asking price.
-  | to_reserve  // The house goes past the asking price, to the reserve.
-  | priority    // An earlier written bid takes over from a later one, at the same price.
+  | raise             // The house bids the asking price.
+  | to_reserve        // The house goes past the asking price, to the reserve.
+  | priority          // An earlier written bid takes over from a later one, at the same price.
+  | live              // A call is taken.
+  | refused(Refusal)  // A call isn't taken.
 
 // `before` is the bid that stood until this step.
 pub data Step { before: Bid?, bid: Bid, move: Move }
+
+pub fn Step.is_taken(self) -> Bool { @move is not :refused(_) }
+
+// The bid that stands once this step is over.
+pub fn Step.after(self) -> Bid? {
+  if @is_taken() { @bid } else { @before }
+}
 
 // `winner` is none if the lot wasn't sold.
 pub data Outcome { steps: List<Step>, winner: Bid? }
@@ -67,16 +83,48 @@ fn Auction.house_step(self, standing: Bid?) -> Step? {
   @raising_step(standing)
 }
 
+fn Auction.refusal(self, call: Call, standing: Bid?) -> Refusal? {
+  if call.budget_left is some(left) and call.amount > left { return :over_budget }
+  if standing is some(own) and own.paddle == call.paddle {
+    reaches_reserve = not @terms.meets_reserve(own.amount) and @terms.meets_reserve(call.amount)
+    if not reaches_reserve { return :already_leading }
+  }
+
+  if call.amount < @terms.asking(standing?.amount) { :too_low } else { none }
+}
+
+fn Auction.live_step(self, call: Call, standing: Bid?) -> Step {
+  claim result.before == standing
+  claim if @calls.has(call) and result.is_taken() { @is_fair(result) }
+
+  Step {
+    before: standing,
+    bid: Bid { paddle: call.paddle, amount: call.amount, channel: call.channel },
+    move: if @refusal(call, standing) is some(reason) { :refused(reason) } else { :live },
+  }
+}
+
 pub fn Auction.run(self) -> Outcome {
-  claim every step in result.steps { @is_fair(step) }
-  claim if result.winner is some(bid) { @is_settled(bid) and bid.amount >= (@terms.reserve else 0) }
+  claim @is_fair_outcome(result)
 
-  var steps = List<Step>(), standing: Bid? = none
+  var steps = List<Step>(), standing: Bid? = none, calls_heard = 0
   loop {
-    invariant every step in steps { @is_fair(step) }
+    invariant every step in steps {
+      if step.is_taken() { @is_fair(step) }
+    }
 
-    step = @house_step(standing) else break
-    standing = step.bid
+    invariant is_unbroken(steps) and standing == standing_after(steps)
+    invariant if standing is some(bid) { @is_allowed(bid) }
+
+    step = if @house_step(standing) is some(by_house) {
+      by_house
+    } else {
+      call = @calls.get(calls_heard) else break
+      calls_heard += 1
+      @live_step(call, standing)
+    }
+
+    standing = step.after()
     steps.push(step)
   }
 
@@ -90,19 +138,56 @@ pub spec fn Order.allows(self, amount: Int) -> Bool {
   amount <= @maximum and amount <= (@budget_left else amount)
 }
 
-// The bid is one that its bidder allowed, and it isn't on top of their own.
-pub spec fn Auction.is_fair(self, step: Step) -> Bool {
-  (any order in @book {
-    order.paddle == step.bid.paddle and order.allows(step.bid.amount)
-  }) and step.before?.paddle != step.bid.paddle
-}
-
-// If a written bid stands, no earlier one could pay its price.
-pub spec fn Auction.is_settled(self, standing: Bid?) -> Bool {
-  bid = standing else return true
-  bid.channel is not :written or every at, order in @book {
-    if order.allows(bid.amount) {
-      any held in 0..=at { @book[held].paddle == bid.paddle }
+// Its bidder asked for this bid, and can afford it.
+pub spec fn Auction.is_allowed(self, bid: Bid) -> Bool {
+  if bid.channel is :written {
+    any order in @book { order.paddle == bid.paddle and order.allows(bid.amount) }
+  } else {
+    any call in @calls {
+      call.paddle == bid.paddle
+        and call.amount == bid.amount
+        and bid.amount <= (call.budget_left else bid.amount)
     }
   }
+}
+
+// The only bid on top of one's own is a live bidder's choice to come up to the reserve.
+pub spec fn Auction.is_fair(self, step: Step) -> Bool {
+  @is_allowed(step.bid)
+    and if step.before is some(own) and own.paddle == step.bid.paddle {
+      step.bid.channel is not :written and own.amount < (@terms.reserve else 0) <= step.bid.amount
+    }
+}
+
+// The house has done all that it can. No other written bid can pay the asking price, and if a
+// written bid stands, no earlier one could pay its price.
+pub spec fn Auction.is_settled(self, standing: Bid?) -> Bool {
+  every at, order in @book {
+    (if order.allows(@terms.asking(standing?.amount)) { standing?.paddle == order.paddle })
+      and if standing is some(bid) and bid.channel is :written and order.allows(bid.amount) {
+        any held in 0..=at { @book[held].paddle == bid.paddle }
+      }
+  }
+}
+
+pub spec fn standing_after(steps: [Step]) -> Bid? { (try steps.last()).after() }
+
+// Each step starts from where the one before it ended.
+pub spec fn is_unbroken(steps: [Step]) -> Bool {
+  every at, step in steps {
+    step.before == if at == 0 { none } else { steps[at - 1].after() }
+  }
+}
+
+// Every bid is fair, the house left nothing undone, and the last bid wins if it meets the reserve.
+pub spec fn Auction.is_fair_outcome(self, outcome: Outcome) -> Bool {
+  last = standing_after(outcome.steps)
+  is_sold = last is some(bid) and bid.amount >= (@terms.reserve else 0)
+  is_unbroken(outcome.steps)
+    and (every step in outcome.steps {
+      if step.is_taken() { @is_fair(step) }
+    })
+    and @is_settled(last)
+    and outcome.winner == (if is_sold { last } else { none })
+    and if outcome.winner is some(winner) { @is_allowed(winner) }
 }

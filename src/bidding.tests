@@ -12,7 +12,22 @@ fn Auction.sold(self) -> (Int, Int)? {
 }
 
 fn Auction.story(self) -> Text {
-  @run().steps.map(step => "{step.bid.paddle}:{step.bid.amount}").join(" ")
+  @run().steps
+    .map(step => {
+      if step.move is :refused(reason) {
+        "{reason.name}"
+      } else {
+        "{step.bid.paddle}:{step.bid.amount}"
+      }
+    })
+    .join(" ")
+}
+
+fn Auction.with_room(self, calls: [(Paddle, Amount)]) -> Auction {
+  Auction {
+    ..self,
+    calls: calls.map(((paddle, amount)) => Call { paddle, amount, channel: :room }),
+  }
 }
 
 test "a written bid with no rival buys at the opening price" {
@@ -54,4 +69,59 @@ test "two written bids from one person don't compete" {
   var lot = auction([900, 2000])
   lot.book[1].paddle = 1
   expect lot.story() == "1:500"
+}
+
+test "the house answers the room until its client's maximum is reached" {
+  expect auction([900]).with_room([(8, 600), (8, 800)]).story() == "1:500 8:600 1:700 8:800 1:900"
+  expect auction([900]).with_room([(8, 650), (9, 2000)]).story() == "1:500 8:650 1:750 9:2000"
+}
+
+test "the room can win at exactly an absent bidder's maximum" {
+  expect auction([800]).with_room([(8, 600), (8, 800)]).sold() == (8, 800)
+}
+
+test "a call below the asking price changes nothing" {
+  lot = auction([]).with_room([(8, 499), (8, 500), (9, 500), (9, 599)])
+  expect lot.story() == "too_low 8:500 too_low too_low" and lot.sold() == (8, 500)
+}
+
+test "a client who turns up isn't played off against her own written bid" {
+  expect auction([900]).with_room([(1, 600)]).story() == "1:500 already_leading"
+  expect auction([500]).with_room([(8, 600), (1, 700)]).story() == "1:500 8:600 1:700"
+}
+
+test "a live bidder may raise their own bid only to meet the reserve" {
+  lot = auction([], reserve: 800).with_room([(8, 500), (8, 700), (8, 800), (8, 900)])
+  expect lot.story() == "8:500 already_leading 8:800 already_leading"
+}
+
+test "a call is refused if it's over what's left of the budget" {
+  var lot = auction([]).with_room([(8, 701), (8, 700)])
+  for edit call in lot.calls { call.budget_left = 700 }
+  expect lot.story() == "over_budget 8:700"
+}
+
+// Says who wins among written bids, and for how much, without any bidding.
+fn sealed_result(maximums: [Amount], reserve: Int) -> (Int, Int)? {
+  tops = maximums.map(maximum => maximum / 100 * 100)
+  best = try tops.max()
+  winner = try tops.find(best)
+  var price = max(500, reserve)
+  if best < price { return none }
+  for at, top in tops {
+    if at != winner {
+      price = max(price, if at < winner { top + 100 } else { top })
+    }
+  }
+
+  (winner + 1, price)
+}
+
+test "any four written bids end as they would if they were just compared" {
+  amounts: List<Amount> = [400, 500, 600, 700, 750, 800, 900, 1200]
+  reserve: Amount = each(100, 600, 800)
+  for choice in 0..4096 {
+    maximums = [1, 8, 64, 512].map(place => amounts[choice / place % 8])
+    expect auction(maximums, reserve).sold() == sealed_result(maximums, reserve)
+  }
 }
