@@ -1,0 +1,97 @@
+// Plays a sale's lots in order, and carries each budget from one to the next.
+import ./bidding { Auction, Call, Order, Outcome, Paddle }
+import ./prices { Terms }
+import ./sale { Lot, Sale }
+
+pub data PlayedLot { auction: Auction, outcome: Outcome }
+
+pub fn play(sale: Sale) -> List<PlayedLot> {
+  claim result.size == sale.lots.size
+  claim every lot in result { lot.auction.is_fair_outcome(lot.outcome) }
+  claim every at, lot in result { is_prepared(lot.auction, sale, sale.lots[at], result[..at]) }
+
+  // Nobody's bill is more than their budget.
+  claim every paddle: Paddle {
+    if sale.budget_of(paddle) is some(budget) { bill(paddle, result) <= budget }
+  }
+
+  var played = List<PlayedLot>(), spent = Map<Paddle, Int>()
+  for done, lot in sale.lots {
+    invariant played.size == done
+    invariant every each in played { each.auction.is_fair_outcome(each.outcome) }
+    invariant every at, each in played {
+      is_prepared(each.auction, sale, sale.lots[at], played[..at])
+    }
+
+    invariant every paddle: Paddle {
+      if sale.budget_of(paddle) is some(budget) {
+        (spent.get(paddle) else 0) == bill(paddle, played) <= budget
+      }
+    }
+
+    auction = prepare(sale, lot, spent)
+    outcome = auction.run()
+    if outcome.winner is some(winner) and sale.budget_of(winner.paddle) is not none {
+      spent.get_or_insert(winner.paddle, 0) += winner.amount
+    }
+
+    played.push(PlayedLot { auction, outcome })
+  }
+
+  played
+}
+
+fn budget_left(sale: Sale, spent: Map<Paddle, Int>, paddle: Paddle) -> Int? {
+  (try sale.budget_of(paddle)) - (spent.get(paddle) else 0)
+}
+
+fn prepare(sale: Sale, lot: Lot, spent: Map<Paddle, Int>) -> Auction {
+  Auction {
+    terms: Terms { opening: lot.opening, reserve: lot.reserve, increments: sale.increments },
+    book: lot.written.map(bid => Order {
+      paddle: bid.paddle,
+      maximum: bid.maximum,
+      budget_left: budget_left(sale, spent, bid.paddle),
+    }),
+    calls: lot.live.map(bid => Call {
+      paddle: bid.paddle,
+      amount: bid.amount,
+      channel: bid.channel,
+      budget_left: budget_left(sale, spent, bid.paddle),
+    }),
+  }
+}
+
+// The rules, as the claims above use them.
+
+pub spec fn bill(paddle: Paddle, lots: [PlayedLot]) -> Int {
+  lots.sum(lot => if lot.outcome.winner is some(bid) and bid.paddle == paddle {
+    bid.amount
+  } else {
+    0
+  })
+}
+
+pub spec fn is_left(left: Int?, sale: Sale, paddle: Paddle, earlier: [PlayedLot]) -> Bool {
+  budget = sale.budget_of(paddle) else return left is none
+  left is some(amount) and amount == budget - bill(paddle, earlier)
+}
+
+// The auction has just this lot's prices and bids, with each budget as the earlier lots left it.
+pub spec fn is_prepared(auction: Auction, sale: Sale, lot: Lot, earlier: [PlayedLot]) -> Bool {
+  auction.terms.opening == lot.opening
+    and auction.terms.reserve == lot.reserve
+    and auction.terms.increments == sale.increments
+    and auction.book.size == lot.written.size
+    and auction.calls.size == lot.live.size
+    and (every at, order in auction.book {
+      order.paddle == lot.written[at].paddle
+        and order.maximum == lot.written[at].maximum
+        and is_left(order.budget_left, sale, order.paddle, earlier)
+    })
+    and every at, call in auction.calls {
+      call.paddle == lot.live[at].paddle
+        and call.amount == lot.live[at].amount
+        and is_left(call.budget_left, sale, call.paddle, earlier)
+    }
+}

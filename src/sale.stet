@@ -1,0 +1,29 @@
+// A sale's records, as the clerk loads them.
+import ./bidding { LiveChannel, Paddle }
+import ./prices { Amount, Increments }
+
+// `budget` is the most that they'll spend over the whole sale.
+pub data Bidder { name: Text, budget: Amount? = none }
+
+pub data WrittenBid { paddle: Paddle, maximum: Amount, received: Moment }
+pub data LiveBid { paddle: Paddle, amount: Amount, channel: LiveChannel }
+
+pub data Lot {
+  number: Text,
+  title: Text,
+  opening: Amount,
+  reserve: Amount? = none,
+  written: List<WrittenBid> = [],  // The earliest is first.
+  live: List<LiveBid> = [],        // These are in the order they were made.
+}
+
+pub data Sale {
+  house: Text,
+  title: Text,
+  currency: Text,
+  increments: Increments,
+  bidders: Map<Paddle, Bidder>,
+  lots: List<Lot>,
+}
+
+pub fn Sale.budget_of(self, paddle: Paddle) -> Amount? { @bidders.get(paddle)?.budget }

@@ -1,0 +1,43 @@
+// Small sales for the tests. Lots open at 500 and rise by 100.
+import ./bidding { LiveChannel, Paddle }
+import ./prices { Amount, Increments }
+import ./sale { Bidder, LiveBid, Lot, Sale, WrittenBid }
+
+// These have paddles 1 to 4.
+pub const names: List<Text> = ["Ann Ash", "Bo Birch", "Cy Cedar", "Di Dogwood"]
+
+// The written bids arrive an hour apart.
+pub fn lot(
+  written: [(Paddle, Amount)],
+  live: [(Paddle, Amount)] = [],
+  reserve: Amount? = none,
+  channel: LiveChannel = :room,
+) -> Lot {
+  Lot {
+    number: "",
+    title: "Harbour",
+    opening: 500,
+    reserve,
+    written: List.filled_by(written.size, at => WrittenBid {
+      paddle: written[at].0,
+      maximum: written[at].1,
+      received: Moment.epoch() + 1h * at,
+    }),
+    live: live.map(((paddle, amount)) => LiveBid { paddle, amount, channel }),
+  }
+}
+
+// Numbers the lots from 1.
+pub fn sale_of(lots: [Lot], budgets: [(Paddle, Amount)] = []) -> Sale {
+  var bidders = Map<Paddle, Bidder>()
+  for at, name in names { bidders[at + 1] = Bidder { name } }
+  for (paddle, budget) in budgets { bidders[paddle].budget = budget }
+  Sale {
+    house: "Gavel & Co",
+    title: "Spring Pictures",
+    currency: "£",
+    increments: Increments { first_step: 100 },
+    bidders,
+    lots: List.filled_by(lots.size, at => Lot { ..lots[at], number: "{at + 1}" }),
+  }
+}
