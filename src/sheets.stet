@@ -1,0 +1,182 @@
+// Reads a sale from its six CSV files, and refuses one whose records don't fit together.
+import csv
+import time
+import ./bidding { Paddle }
+import ./prices { Amount, Band, Increments }
+import ./sale { Bidder, LiveBid, Lot, Sale, WrittenBid }
+
+pub type Sheet = sale | increments | bidders | lots | written | live
+
+pub fn Sheet.file_name(self) -> Text { "{@name}.csv" }
+
+pub data Mistake { sheet: Sheet, line: Int, message: Text }
+
+pub fn Mistake.describe(self) -> Text { "{@sheet.file_name()}, line {@line}: {@message}" }
+
+type Words = Text
+  where not it.is_blank(), "can't be blank",
+    not it.chars.any(char => char.is_unsafe_to_print()), "must be one line of plain text"
+
+type Via = room | telephone
+
+data SaleRow is csv.Csv { house: Words, title: Words, currency: Words }
+data IncrementRow is csv.Csv { from: Int, step: Amount }
+data BidderRow is csv.Csv { paddle: Paddle, name: Words, budget: Amount? }
+data LotRow is csv.Csv { lot: Words, title: Words, opening: Amount, reserve: Amount? }
+data WrittenRow is csv.Csv { lot: Words, paddle: Paddle, maximum: Amount, received: Text }
+data LiveRow is csv.Csv { lot: Words, paddle: Paddle, amount: Amount, via: Via }
+
+// What's wrong with the row that's being read.
+type BadRow { message: Text }
+
+pub fn read_sale<E>(text_of: fn(Sheet) -> Text fails E) -> Sale {
+  heading = read_heading(text_of(:sale))
+  increments = read_increments(text_of(:increments))
+  bidders = read_bidders(text_of(:bidders))
+  var lots = read_lots(text_of(:lots))
+  add_written(edit lots, bidders, text_of(:written))
+  add_live(edit lots, bidders, text_of(:live))
+  Sale {
+    house: heading.house,
+    title: heading.title,
+    currency: heading.currency,
+    increments,
+    bidders,
+    lots: lots.values(),
+  }
+}
+
+fn each_row<Row: csv.Csv + Owned>(sheet: Sheet, text: Str, handle: fn(Row) fails BadRow) {
+  {
+    var reader = csv.named_reader(text, ',')
+    reader.rename_columns(name => name.trim().lower_ascii())
+
+    // Without this, a file with one bid and no headings would be read as having no bids.
+    for name in csv.column_names<Row>() {
+      if not reader.names.has(name) {
+        fail Mistake { sheet, line: 1, message: "there's no column headed {name}" }
+      }
+    }
+
+    while reader.next() {
+      if reader.row.all(cell => cell.is_blank()) { continue }
+      row = reader.decode<Row>(csv.RecordOptions { trim_cells: true }) catch e {
+        fail Mistake { sheet, line: e.line, message: "{e.column} {e.message}" }
+      }
+
+      handle(row) catch e {
+        fail Mistake { sheet, line: reader.line, message: e.message }
+      }
+    }
+  } catch csv.ParseError(e) {
+    fail Mistake { sheet, line: e.line, message: "{e.kind.message()}" }
+  }
+}
+
+fn read_heading(text: Str) -> SaleRow {
+  var heading: SaleRow? = none
+  each_row<SaleRow>(:sale, text, row => {
+    if heading is not none { fail BadRow { message: "there can be only one sale" } }
+    heading = row
+  })
+
+  heading else fail Mistake { sheet: :sale, line: 2, message: "the sale's row is missing" }
+}
+
+fn read_increments(text: Str) -> Increments {
+  var found: Increments? = none
+  each_row<IncrementRow>(:increments, text, row => {
+    if edit found is some(increments) {
+      if row.from <= (increments.bands.last()?.from else 0) {
+        fail BadRow { message: "from must be higher than in the row above" }
+      }
+
+      from = Amount.of(row.from) else fail BadRow { message: "from is too large" }
+      increments.bands.push(Band { from, step: row.step })
+    } else {
+      if row.from != 0 {
+        fail BadRow { message: "the first increment must be from 0" }
+      }
+
+      found = Increments { first_step: row.step }
+    }
+  })
+
+  found else fail Mistake { sheet: :increments, line: 2, message: "there are no increments" }
+}
+
+fn read_bidders(text: Str) -> Map<Paddle, Bidder> {
+  var bidders = Map<Paddle, Bidder>()
+  each_row<BidderRow>(:bidders, text, row => {
+    if bidders.has(row.paddle) {
+      fail BadRow { message: "paddle {row.paddle} is listed twice" }
+    }
+
+    bidders[row.paddle] = Bidder { name: row.name, budget: row.budget }
+  })
+
+  bidders
+}
+
+fn read_lots(text: Str) -> Map<Text, Lot> {
+  var lots = Map<Text, Lot>()
+  each_row<LotRow>(:lots, text, row => {
+    if lots.has(row.lot) { fail BadRow { message: "lot {row.lot} is listed twice" } }
+    lots[row.lot] = Lot {
+      number: row.lot,
+      title: row.title,
+      opening: row.opening,
+      reserve: row.reserve,
+    }
+  })
+
+  lots
+}
+
+fn check_paddle(bidders: Map<Paddle, Bidder>, paddle: Paddle) {
+  if not bidders.has(paddle) {
+    fail BadRow { message: "paddle {paddle} isn't in bidders.csv" }
+  }
+}
+
+fn unknown_lot(number: Str) -> BadRow { BadRow { message: "lot {number} isn't in lots.csv" } }
+
+// All of a sale's times are on one clock, so its zone doesn't matter.
+fn parse_received(text: Str) -> Moment? {
+  (day, hour) = text.cut(' ')
+  (try time.Date.parse(day)).at(try time.TimeOfDay.parse(try hour))
+}
+
+fn add_written(edit lots: Map<Text, Lot>, bidders: Map<Paddle, Bidder>, text: Str) {
+  each_row<WrittenRow>(:written, text, row => {
+    edit lot = lots.get(row.lot) else fail unknown_lot(row.lot)
+    check_paddle(bidders, row.paddle)
+    received = parse_received(row.received)
+      else fail BadRow { message: "received must be a date and time, such as 2026-12-01 09:15" }
+
+    // Only the clerk knows which of the two the client meant.
+    if lot.written.any(bid => bid.paddle == row.paddle) {
+      fail BadRow { message: "paddle {row.paddle} already has a written bid on lot {row.lot}" }
+    }
+
+    lot.written.push(WrittenBid { paddle: row.paddle, maximum: row.maximum, received })
+  })
+
+  // The sort is stable, so bids that have the same time stay in the file's order.
+  for _, edit lot in lots { lot.written.sort_by(bid => bid.received) }
+}
+
+fn add_live(edit lots: Map<Text, Lot>, bidders: Map<Paddle, Bidder>, text: Str) {
+  each_row<LiveRow>(:live, text, row => {
+    edit lot = lots.get(row.lot) else fail unknown_lot(row.lot)
+    check_paddle(bidders, row.paddle)
+    lot.live.push(LiveBid {
+      paddle: row.paddle,
+      amount: row.amount,
+      channel: match row.via {
+        :room => :room
+        :telephone => :telephone
+      },
+    })
+  })
+}

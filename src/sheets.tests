@@ -1,0 +1,93 @@
+table headings(sheet: Sheet) -> Str {
+  :sale       => "house,title,currency"
+  :increments => "from,step"
+  :bidders    => "paddle,name,budget"
+  :lots       => "lot,title,opening,reserve"
+  :written    => "lot,paddle,maximum,received"
+  :live       => "lot,paddle,amount,via"
+}
+
+table usual_rows(sheet: Sheet) -> Str {
+  :sale       => "Gavel & Co,Spring Pictures,£"
+  :increments => "0,50\n1000,100"
+  :bidders    => "1,Ann Ash,2000\n2,Bo Birch,\n3,Cy Cedar,"
+  :lots       => "7A,Harbour,500,800\n2,Marsh,100,"
+  :written    => "7A,1,900,2026-12-01 09:15"
+  :live       => "7A,2,850,telephone\n7A,3,600,room"
+}
+
+fn with_file(changed: Sheet, text: Str) -> Sale {
+  read_sale(sheet => if sheet == changed {
+    "{text}"
+  } else {
+    "{headings(sheet)}\n{usual_rows(sheet)}"
+  })
+}
+
+fn with_rows(sheet: Sheet, rows: Str) -> Sale { with_file(sheet, "{headings(sheet)}\n{rows}") }
+
+fn complaint(sheet: Sheet, rows: Str) -> Text {
+  _ = with_rows(sheet, rows) catch e { return "{e.line}: {e.message}" }
+  "accepted"
+}
+
+test "a sale is read with its lots and live bids in the order listed" {
+  loaded = with_rows(:sale, usual_rows(:sale))
+  expect (loaded.house, loaded.title, loaded.currency) == ("Gavel & Co", "Spring Pictures", "£")
+  expect loaded.increments == Increments { first_step: 50, bands: [Band { from: 1000, step: 100 }] }
+  expect loaded.budget_of(1) == 2000 and loaded.budget_of(2) is none
+  expect loaded.lots.map(lot => (lot.opening, lot.reserve)) == [(500, 800), (100, none)]
+  expect loaded.lots[0].written.map(bid => (bid.paddle, bid.maximum)) == [(1, 900)]
+  expect loaded.lots[0].live == [
+    LiveBid { paddle: 2, amount: 850, channel: :telephone },
+    LiveBid { paddle: 3, amount: 600, channel: :room },
+  ]
+}
+
+test "written bids go by the time they arrived, and then by their rows" {
+  loaded = with_rows(
+    :written,
+    "2,3,900,2026-12-02 08:00\n2,1,900,2026-12-02 08:00\n2,2,900,2026-12-01 23:59:30",
+  )
+  expect loaded.lots[1].written.map(bid => bid.paddle) == [2, 3, 1]
+}
+
+test "a spreadsheet's export is read" {
+  loaded =
+    with_file(:live, "\u{feff}Via, Lot ,Paddle,Amount,Clerk\r\nroom, 2 ,1,100,JB\r\n,,,,\r\n")
+  expect loaded.lots[1].live == [LiveBid { paddle: 1, amount: 100, channel: :room }]
+}
+
+test "a file without its headings is refused" {
+  expect with_file(:live, each("", "2,1,100,room")) fails Mistake { sheet: :live, line: 1, .. }
+  expect with_file(:bidders, "paddle,name,bugdet\n1,Ann,5") fails Mistake { line: 1, .. }
+}
+
+test "records that don't fit together are refused, with their line" {
+  expect complaint(:sale, "") == "2: the sale's row is missing"
+  expect complaint(:sale, "a,b,$\nc,d,$") == "3: there can be only one sale"
+  expect complaint(:increments, "") == "2: there are no increments"
+  expect complaint(:increments, "5,5") == "2: the first increment must be from 0"
+  expect complaint(:increments, "0,5\n9,6\n9,7") == "4: from must be higher than in the row above"
+  expect complaint(:bidders, "1,Ann,\n1,Bo,") == "3: paddle 1 is listed twice"
+  expect complaint(:lots, "2,a,1,\n2,b,1,") == "3: lot 2 is listed twice"
+  expect complaint(:live, "9,1,100,room") == "2: lot 9 isn't in lots.csv"
+  expect complaint(:live, "2,9,100,room") == "2: paddle 9 isn't in bidders.csv"
+  expect complaint(:written, "9,1,100,2026-12-01 09:15") == "2: lot 9 isn't in lots.csv"
+  expect complaint(:written, "2,9,100,2026-12-01 09:15") == "2: paddle 9 isn't in bidders.csv"
+  expect complaint(:written, "2,1,100,2026-12-01 09:15\n2,1,200,2026-12-02 09:15")
+    == "3: paddle 1 already has a written bid on lot 2"
+}
+
+test "a cell that makes no sense is refused, with its column" {
+  expect complaint(:increments, "0,0").starts_with("2: step ")
+  expect complaint(:live, "2,1,{each("-5", "1.50", "", "9000000000000000000")},room")
+    .starts_with("2: amount ")
+  expect complaint(:live, "2,1,100,written").starts_with("2: via ")
+  expect complaint(:written, "2,1,100,{each("2026-12-01", "2026-02-30 09:00")}")
+    .starts_with("2: received ")
+  expect complaint(:bidders, "1, ,5") == "2: name can't be blank"
+  expect complaint(:bidders, "1,\x1b[2J,") == "2: name must be one line of plain text"
+}
+
+test "any rows are read or refused" (sheet: Sheet, rows: Text) { _ = complaint(sheet, rows) }
