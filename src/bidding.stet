@@ -23,6 +23,12 @@ pub data Call { paddle: Paddle, amount: Amount, channel: LiveChannel, budget_lef
 // The `book` has the earliest written bid first, and `calls` are in the order they were made.
 pub data Auction { terms: Terms, book: List<Order>, calls: List<Call> = [] }
 
+// What's left of the budget of someone who bid on this lot, if they have one.
+pub fn Auction.budget_left(self, paddle: Paddle) -> Int? {
+  @book.first_where(order => order.paddle == paddle)?.budget_left
+    else @calls.first_where(call => call.paddle == paddle)?.budget_left
+}
+
 pub type Refusal = over_budget | already_leading | too_low
 
 pub type Move =
@@ -44,6 +50,11 @@ pub fn Step.after(self) -> Bid? {
 
 // `winner` is none if the lot wasn't sold.
 pub data Outcome { steps: List<Step>, winner: Bid? }
+
+// The bid that stands after this many steps.
+pub fn Outcome.standing(self, steps_done: Size) -> Bid? {
+  (try @steps[..steps_done].last()).after()
+}
 
 fn leads(paddle: Paddle, standing: Bid?) -> Bool { standing is some(bid) and bid.paddle == paddle }
 

@@ -29,3 +29,9 @@ pub fn Terms.asking(self, standing: Amount?) -> Int {
   next = price + @increments.step_at(price)
   if @reserve is some(reserve) and price < reserve < next { reserve } else { next }
 }
+
+// A currency that's written in letters, such as CHF, is followed by a space.
+pub fn money(currency: Str, amount: Int) -> Text {
+  gap = if currency.bytes.last() is some(last) and last.is_letter() { " " } else { "" }
+  "{currency}{gap}{amount.with_commas()}"
+}

@@ -22,3 +22,7 @@ test "a reserve between two steps is a step too" {
   expect terms.asking(820) == 870
   expect terms.meets_reserve(820) and not terms.meets_reserve(819)
 }
+
+test "money is written with its sign or its code" {
+  expect money("£", 1500) == "£1,500" and money("CHF", 20) == "CHF 20"
+}

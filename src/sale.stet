@@ -27,3 +27,9 @@ pub data Sale {
 }
 
 pub fn Sale.budget_of(self, paddle: Paddle) -> Amount? { @bidders.get(paddle)?.budget }
+
+pub fn Sale.name_of(self, paddle: Paddle) -> Str {
+  @bidders.get(paddle)?.name else panic("every bid's paddle is checked when the sale is read")
+}
+
+pub fn Sale.money(self, amount: Int) -> Text { prices.money(@currency, amount) }

@@ -1,0 +1,106 @@
+// Explains each price step to the clerk. It names people and their limits, so none of it may go
+// into a note.
+import time
+import ./bidding { Bid, Order, Paddle, Refusal, Step }
+import ./replay { PlayedLot }
+import ./sale { Lot, Sale }
+
+pub fn explain_step(records: Sale, lot: Lot, played: PlayedLot, step: Step) -> Text {
+  reason: Text = match step.move {
+    :raise | :live => explain_price(records, played, step)
+    :to_reserve => "Straight to the reserve, which is the least that can buy the lot."
+    :priority => explain_priority(records, lot, step)
+    :refused(refusal) => "Refused: {explain_refusal(records, played, step, refusal)}."
+  }
+
+  if step.bid.channel is not :written { return reason }
+  order = played.auction.book.first_where(each => each.paddle == step.bid.paddle)
+    else panic("the house only bids from its book")
+  if order.limit() >= played.auction.terms.asking(step.bid.amount) { return reason }
+  "{reason} Their {limit_name(order)} of {records.money(order.limit())} allows no further step."
+}
+
+pub fn explain_hammer(records: Sale, played: PlayedLot) -> Text {
+  terms = played.auction.terms
+  if played.outcome.winner is some(bid) {
+    return "Sold to {records.name_of(bid.paddle)} for {records.money(bid.amount)}. "
+      + "The next bid would have been {records.money(terms.asking(bid.amount))}."
+  }
+
+  if played.outcome.standing(played.outcome.steps.size) is some(bid)
+      and terms.reserve is some(reserve) {
+    "Not sold. Bidding ended at {records.money(bid.amount)}, below the reserve of {records.money(reserve)}."
+  } else {
+    "Not sold. No bid was taken at the opening price of {records.money(terms.opening)}."
+  }
+}
+
+// Says in a word or two where a written bid is while `standing` stands.
+pub fn order_status(played: PlayedLot, order: Order, standing: Bid?) -> Str {
+  if standing?.paddle == order.paddle { return "leading" }
+  asking = played.auction.terms.asking(standing?.amount)
+  if order.maximum < asking {
+    "at maximum"
+  } else if order.limit() < asking {
+    "at budget"
+  } else {
+    "can bid"
+  }
+}
+
+fn limit_name(order: Order) -> Str {
+  if order.limit() < order.maximum { "remaining budget" } else { "maximum" }
+}
+
+fn explain_price(records: Sale, played: PlayedLot, step: Step) -> Text {
+  terms = played.auction.terms
+  asking = terms.asking(step.before?.amount)
+  if step.bid.amount > asking {
+    return "A jump past the asking price of {records.money(asking)}."
+  }
+
+  before = step.before else return "The opening price."
+  rise = asking - before.amount
+  rival = records.name_of(before.paddle)
+  if rise < terms.increments.step_at(before.amount) {
+    "A short step of {records.money(rise)} over {rival}, to meet the reserve."
+  } else {
+    "One step of {records.money(rise)} over {rival}."
+  }
+}
+
+fn explain_priority(records: Sale, lot: Lot, step: Step) -> Text {
+  displaced = step.before else panic("priority is taken from a standing bid")
+  (first, second) = (received(lot, step.bid.paddle), received(lot, displaced.paddle))
+  evidence: Text = if first == second {
+    "both are dated {date_and_time(first)}, and this one is listed first"
+  } else {
+    "{date_and_time(first)} against {date_and_time(second)}"
+  }
+
+  "Takes over from {records.name_of(displaced.paddle)} at the same price, "
+    + "as the earlier written bid: {evidence}."
+}
+
+fn received(lot: Lot, paddle: Paddle) -> Moment {
+  lot.written.first_where(bid => bid.paddle == paddle)?.received
+    else panic("priority is between written bids")
+}
+
+// Seconds are shown only if there are any.
+fn date_and_time(moment: Moment) -> Text {
+  clock = "{time.time_of_day(moment)}"
+  "{time.date(moment)} {clock.trim_suffix(":00")}"
+}
+
+fn explain_refusal(records: Sale, played: PlayedLot, step: Step, refusal: Refusal) -> Text {
+  match refusal {
+    :already_leading => "they already hold the bid"
+    :too_low =>
+      "the asking price is {records.money(played.auction.terms.asking(step.before?.amount))}"
+    :over_budget => {
+      left = played.auction.budget_left(step.bid.paddle) else panic("there's a budget to be over")
+      "their remaining budget is {records.money(left)}"
+    }
+  }
+}

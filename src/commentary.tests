@@ -1,0 +1,61 @@
+import ./prices
+import ./samples { sale_of }
+
+// What's said of each step of a lot, and then of the hammer.
+fn said(lot: Lot, budgets: [(Paddle, prices.Amount)] = []) -> List<Text> {
+  records = sale_of([lot], budgets)
+  played = replay.play(records)[0]
+  played.outcome.steps.map(step => explain_step(records, lot, played, step))
+    + [explain_hammer(records, played)]
+}
+
+test "a tie is explained by when the bids arrived" {
+  expect said(samples.lot([(1, 600), (2, 600)])) == [
+    "The opening price.",
+    "One step of £100 over Ann Ash. Their maximum of £600 allows no further step.",
+    "Takes over from Bo Birch at the same price, as the earlier written bid: "
+      + "1970-01-01 00:00 against 1970-01-01 01:00. Their maximum of £600 allows no further step.",
+    "Sold to Ann Ash for £600. The next bid would have been £700.",
+  ]
+}
+
+test "a tie between bids of the same minute is explained by their rows" {
+  var lot = samples.lot([(1, 600), (2, 600)])
+  lot.written[1].received = lot.written[0].received
+  expect said(lot)[2].contains("both are dated 1970-01-01 00:00, and this one is listed first")
+}
+
+test "steps that aren't one increment say why" {
+  expect said(samples.lot([(1, 2000)], reserve: 800))[0].starts_with("Straight to the reserve")
+  expect said(samples.lot([], [(1, 500), (2, 520), (1, 900)], reserve: 520))[1..3] == [
+    "A short step of £20 over Ann Ash, to meet the reserve.",
+    "A jump past the asking price of £620.",
+  ]
+}
+
+test "a budget is named when it's what stops the house" {
+  expect said(samples.lot([(1, 900)]), [(1, 550)])[0]
+    == "The opening price. Their remaining budget of £550 allows no further step."
+}
+
+test "each refusal has its reason" {
+  expect said(samples.lot([], [(1, 500), (1, 600), (2, 550), (2, 900)]), [(2, 800)])[1..4] == [
+    "Refused: they already hold the bid.",
+    "Refused: the asking price is £600.",
+    "Refused: their remaining budget is £800.",
+  ]
+}
+
+test "an unsold lot says what it fell short of" {
+  expect said(samples.lot([])) == ["Not sold. No bid was taken at the opening price of £500."]
+  expect said(samples.lot([(1, 700)], reserve: 800))[1]
+    == "Not sold. Bidding ended at £500, below the reserve of £800."
+}
+
+test "a written bid's status says what has stopped it" {
+  played =
+    replay.play(sale_of([samples.lot([(1, 900), (2, 550), (3, 900), (4, 900)])], [(3, 550)]))[0]
+  statuses =
+    played.auction.book.map(order => order_status(played, order, played.outcome.standing(1)))
+  expect statuses == ["leading", "at maximum", "at budget", "can bid"]
+}
