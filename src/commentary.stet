@@ -40,9 +40,9 @@ pub fn order_status(played: PlayedLot, order: Order, standing: Bid?) -> Str {
   if standing?.paddle == order.paddle { return "leading" }
   asking = played.auction.terms.asking(standing?.amount)
   if order.maximum < asking {
-    "at maximum"
+    "out: max"
   } else if order.limit() < asking {
-    "at budget"
+    "out: budget"
   } else {
     "can bid"
   }

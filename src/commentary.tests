@@ -57,5 +57,5 @@ test "a written bid's status says what has stopped it" {
     replay.play(sale_of([samples.lot([(1, 900), (2, 550), (3, 900), (4, 900)])], [(3, 550)]))[0]
   statuses =
     played.auction.book.map(order => order_status(played, order, played.outcome.standing(1)))
-  expect statuses == ["leading", "at maximum", "at budget", "can bid"]
+  expect statuses == ["leading", "out: max", "out: budget", "can bid"]
 }

@@ -130,6 +130,10 @@ fn read_lots(text: Str) -> Map<Text, Lot> {
     }
   })
 
+  if lots.is_empty() {
+    fail Mistake { sheet: :lots, line: 2, message: "there are no lots" }
+  }
+
   lots
 }
 

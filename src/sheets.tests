@@ -70,6 +70,7 @@ test "records that don't fit together are refused, with their line" {
   expect complaint(:increments, "5,5") == "2: the first increment must be from 0"
   expect complaint(:increments, "0,5\n9,6\n9,7") == "4: from must be higher than in the row above"
   expect complaint(:bidders, "1,Ann,\n1,Bo,") == "3: paddle 1 is listed twice"
+  expect complaint(:lots, "") == "2: there are no lots"
   expect complaint(:lots, "2,a,1,\n2,b,1,") == "3: lot 2 is listed twice"
   expect complaint(:live, "9,1,100,room") == "2: lot 9 isn't in lots.csv"
   expect complaint(:live, "2,9,100,room") == "2: paddle 9 isn't in bidders.csv"

@@ -1,0 +1,122 @@
+// The screen on which the clerk steps through a lot.
+import extra/term_ui as ui
+import extra/tui { Style }
+import ./app { App }
+import ./bidding { Step }
+import ./commentary
+import ./replay { PlayedLot }
+import ./sale { Lot, Sale }
+
+const book_columns = [
+  ui.TableColumn { title: "Earliest first" },
+  ui.TableColumn { title: "Maximum", width: :fit, align: :right },
+  ui.TableColumn { title: "Budget left", width: :fit, align: :right },
+  ui.TableColumn { title: "Now", width: :fixed(11) },
+]
+
+// A longer book scrolls, to leave room for the bidding.
+const book_rows = 4
+
+pub fn show(edit state: App) {
+  ui.row(height: :fill, () => {
+    lot_list(edit state)
+    ui.column(width: :fill, () => {
+      book(edit state)
+      bidding_so_far(state)
+    })
+  })
+
+  if ui.is_pressed(:right, help: "step") or ui.is_pressed(:char(' ')) { state.step_forward() }
+  if ui.is_pressed(:left, help: "back") { state.step_back() }
+  if ui.is_pressed(:enter, help: "hammer") { state.skip_to_hammer() }
+}
+
+fn lot_list(edit state: App) {
+  ui.panel("Lots ↑↓", width: :percent(28), () => {
+    selected = ui.list("lots", state.records.lots.size, state.lot_at, at => {
+      lot = state.records.lots[at]
+      ui.label("{lot.number} {lot.title}")
+    })
+
+    state.select_lot(selected)
+  })
+}
+
+fn book(edit state: App) {
+  records = state.records
+  lot = records.lots[state.lot_at]
+  played = state.played[state.lot_at]
+  orders = played.auction.book
+  standing = played.outcome.standing(state.steps_shown())
+  reserve: Text = if lot.reserve is some(price) {
+    "Reserve {records.money(price)}"
+  } else {
+    "No reserve"
+  }
+
+  var selected = state.order_at
+  ui.panel("Lot {lot.number}: {lot.title}", padding: (1, 0), () => {
+    ui.text(
+      "Opens at {records.money(lot.opening)}. {reserve}. {orders.size.with_noun("written bid", "written bids")}."
+    )
+    if orders.is_empty() { return }
+    height: ui.Length = :fixed(min(orders.size, book_rows) + 1)
+    selected = ui.table_list(
+      "book",
+      book_columns,
+      orders.size,
+      selected,
+      height: height,
+      (row, column) => {
+        order = orders[row]
+        cell: Text = match column {
+          0 => records.name_of(order.paddle)
+          1 => records.money(order.maximum)
+          2 => if order.budget_left is some(left) { records.money(left) } else { "-" }
+          else => commentary.order_status(played, order, standing)
+        }
+
+        ui.label(cell, align: book_columns[column].align)
+      },
+    )
+  })
+
+  state.order_at = selected
+}
+
+fn bidding_so_far(state: App) {
+  lot = state.records.lots[state.lot_at]
+  played = state.played[state.lot_at]
+  title = "Bidding: step {state.steps_shown()} of {state.step_count()}"
+  ui.panel(title, height: :fill, padding: (1, 0), () => {
+    if state.shown == 0 {
+      ui.text("Press Right or Space to begin.", style: Style { dim: true })
+    }
+
+    ui.scroll_list("steps", state.shown, follows_end: true, at => {
+      if played.outcome.steps.get(at) is some(step) {
+        show_step(state.records, lot, played, step)
+      } else {
+        style = Style {
+          bold: true,
+          color: if played.outcome.winner is none { :yellow } else { :green },
+        }
+
+        ui.text(commentary.explain_hammer(state.records, played), style: style)
+      }
+    })
+
+    // The clerk may have scrolled up, and each new step has to be seen.
+    if ui.has_changed("place", "{state.lot_at} {state.shown}") {
+      ui.scroll_to("steps", state.shown)
+    }
+  })
+}
+
+fn show_step(records: Sale, lot: Lot, played: PlayedLot, step: Step) {
+  ui.text(
+    "{records.money(step.bid.amount)}  {records.name_of(step.bid.paddle)} ({step.bid.channel.name})",
+    style: if step.is_taken() { Style { bold: true } } else { Style { color: :red } },
+  )
+  ui.column(padding: (2, 0), () => ui.text(commentary.explain_step(records, lot, played, step)))
+}
