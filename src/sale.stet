@@ -17,6 +17,10 @@ pub data Lot {
   live: List<LiveBid> = [],        // These are in the order they were made.
 }
 
+pub fn Lot.has_bid_from(self, paddle: Paddle) -> Bool {
+  @written.any(bid => bid.paddle == paddle) or @live.any(bid => bid.paddle == paddle)
+}
+
 pub data Sale {
   house: Text,
   title: Text,
