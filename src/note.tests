@@ -1,0 +1,84 @@
+import ./replay
+import ./sale { Lot }
+import ./samples { lot, sale_of }
+
+fn anns_account(lots: [Lot], budget: prices.Amount? = none) -> Account {
+  var records = sale_of(lots)
+  records.bidders[1].budget = budget
+  disclosure.account_for(1, records, replay.play(records))
+}
+
+// What Ann, who has paddle 1, is told about a lot.
+fn told(lost: Lot, budget: prices.Amount? = none) -> Text {
+  explain(anns_account([lost], budget).losses[0], "£")
+}
+
+test "a letter explains why the lot sold for the very amount that she offered" {
+  expect letter(anns_account([lot([(2, 800), (1, 800)]), lot([(1, 900)])])) == """
+    Dear Ann Ash,
+
+    Thank you for bidding in Spring Pictures. We are sorry that you did not
+    secure this lot.
+
+    Lot 1: Harbour
+    It sold for £800. Your written maximum was £800. Another written bid was
+    also good for £800, and it had priority because it was in our book
+    before yours. The next bid would have been £900, which is more than we
+    could bid for you.
+
+    We are glad to confirm that you bought:
+    Lot 2: Harbour, for £500
+
+    Yours sincerely,
+    Gavel & Co
+
+    """
+}
+
+test "a live bid at her maximum isn't called a written tie" {
+  expect told(lot([(1, 600)], [(2, 600)], channel: :telephone))
+    == "It sold for £600. Your written maximum was £600. You held the bid until someone offered "
+      + "£600 by telephone, and the first to bid an amount holds it. "
+      + "The next bid would have been £700, which is more than we could bid for you."
+}
+
+test "a maximum that was too low is compared with what it fell short of" {
+  expect told(lot([(1, 600), (2, 900)]))
+    == "It sold for £700. That is above your written maximum of £600."
+  expect told(lot([(1, 499)]))
+    == "It was not sold. The opening price of £500 was above your written maximum of £499."
+  expect told(lot([(1, 500)], reserve: 900))
+    == "It was not sold. Your written maximum was £500. That was below the seller's reserve."
+}
+
+test "the budget is blamed only if the maximum would have reached the price" {
+  expect told(lot([(1, 2000), (2, 900)]), budget: 600)
+    == "It sold for £700. Your written maximum was £2,000, but only £600 of your budget was "
+      + "available. The price went above that, and we never bid past a budget."
+  expect told(lot([(1, 2000)]), budget: 400).ends_with("That was below the opening price of £500.")
+  expect not told(lot([(1, 700)], [(2, 900)]), budget: 600).contains("budget")
+}
+
+test "a live bidder is told what became of their last bid" {
+  expect told(lot([(2, 900)], [(1, 600), (1, 800)]))
+    == "It sold for £900. Your bid of £800 in the room was later outbid."
+  expect told(lot([], [(1, 500)], reserve: 900))
+    == "It was not sold. Your bid of £500 in the room was below the seller's reserve."
+}
+
+test "a live bidder is told why an offer wasn't taken" {
+  expect told(lot([], [(1, 400)])).ends_with("because it was below the opening price of £500.")
+  expect told(lot([(2, 500)], [(1, 500)]))
+    .ends_with("because the bidding had already reached £500.")
+  expect told(lot([(2, 500)], [(1, 550)])).ends_with("a full step above the standing bid of £500.")
+  expect told(lot([], [(1, 700)]), budget: 600).ends_with("only £600 of your budget was available.")
+  expect told(lot([], [(1, 500), (1, 900), (2, 600)]))
+    .ends_with("held the bid, at £500. That bid was later outbid.")
+}
+
+test "every refused offer that reached the price is explained" {
+  text = told(lot([(2, 500)], [(1, 300), (1, 550), (1, 900)]), budget: 600)
+  expect text.contains("offer of £550")
+    and text.contains("offer of £900")
+    and not text.contains("£300")
+}
