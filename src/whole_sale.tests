@@ -1,0 +1,134 @@
+// Checks the notes of thousands of small sales against the records that they came from.
+import random
+import ./bidding { Paddle }
+import ./disclosure
+import ./note
+import ./prices { Amount }
+import ./replay { PlayedLot }
+import ./sale { Sale }
+import ./samples
+
+const sales_per_test = 2000
+
+// Amounts are few and close together, so that ties and near misses are common.
+fn some_amount(edit rng: random.Rng) -> Amount { 400 + 50 * rng.below(14) }
+
+fn random_sale(seed: Int) -> Sale {
+  var rng = random.new(seed)
+  lots = List.filled_by(3, _ => {
+    var paddles: List<Paddle> = [1, 2, 3, 4]
+    rng.shuffle(edit paddles)
+    written = paddles[..rng.below(5)].map(paddle => (paddle, some_amount(edit rng)))
+    live = List.filled_by(rng.below(6), _ => (paddles[rng.below(4)], some_amount(edit rng)))
+    samples.lot(written, live, if rng.below(2) == 0 { some_amount(edit rng) } else { none })
+  })
+
+  samples.sale_of(lots, [(1, some_amount(edit rng)), (2, 600 + some_amount(edit rng))])
+}
+
+fn note_to(paddle: Paddle, records: Sale) -> Text {
+  note.draft(disclosure.account_for(paddle, records, replay.play(records)))
+}
+
+test "a note doesn't change if everyone else is renamed" {
+  for seed in 0..sales_per_test {
+    records = random_sale(seed)
+    reader = 1 + seed % 4
+    var renamed = copy records
+    for paddle, edit bidder in renamed.bidders {
+      if paddle != reader { bidder.name = "Someone Else" }
+    }
+
+    expect note_to(reader, renamed) == note_to(reader, records)
+  }
+}
+
+// A maximum is unspent if it won its lot, or if a budget stopped the house short of it. Someone who
+// won by bidding past it in person has spent it.
+test "nobody else's note changes if an unspent maximum is raised" {
+  for seed in 0..sales_per_test {
+    records = random_sale(seed)
+    keen = 1 + seed % 4
+    var raised = copy records
+    for at, played in replay.play(records) {
+      edit bid = raised.lots[at].written.first_where(each => each.paddle == keen) else continue
+      has_won =
+        played.outcome.winner is some(won) and won.paddle == keen and won.amount <= bid.maximum
+      was_held_back = played.auction.budget_left(keen) is some(left) and left <= bid.maximum
+      if has_won or was_held_back { bid.maximum += 1 + seed }
+    }
+
+    for reader in 1..=4 {
+      if reader != keen { expect note_to(reader, raised) == note_to(reader, records) }
+    }
+  }
+}
+
+// Pairs each thing that a note may say about a lot with whether the records bear it out.
+fn statements(paddle: Paddle, records: Sale, played: [PlayedLot], at: Size) -> List<(Text, Bool)> {
+  lot = records.lots[at]
+  winner = played[at].outcome.winner
+  (price, reserve) = (winner?.amount else 0, lot.reserve else 0)
+  var left: Int = records.bidders[paddle].budget else 1_000_000
+  for earlier in played[..at] {
+    if earlier.outcome.winner is some(bid) and bid.paddle == paddle { left -= bid.amount }
+  }
+
+  mine = lot.written.first_where(bid => bid.paddle == paddle)
+  maximum = mine?.maximum else 0
+  limit = min(maximum, left)
+  taken = played[at].outcome.steps.filter(step => step.is_taken())
+  my_best = taken.last_where(step => step.bid.paddle == paddle)?.bid.amount else 0
+  winner_was_earlier = mine is some(own)
+    and lot.written.any(
+      bid => bid.paddle == winner?.paddle and bid.received < own.received and bid.maximum >= price
+    )
+  [
+    ("It sold for £{price.with_commas()}.", winner is not none),
+    ("It was not sold", winner is none),
+    ("was above your written maximum", maximum < lot.opening),
+    ("That is above your written maximum", maximum < price),
+    ("but only £{left.with_commas()} of your budget", left < maximum),
+    ("That was below the opening price", limit < lot.opening),
+    ("below the seller's reserve", max(limit, my_best) < reserve),
+    ("we never bid past a budget", left < price <= maximum),
+    ("in our book before yours", winner_was_earlier and price <= limit),
+    ("You held the bid until", taken.last()?.before?.paddle == paddle),
+    ("£{(price + 100).with_commas()}, which is more than we could bid", price + 100 > limit),
+    ("was later outbid", 0 < my_best < price),
+    (
+      "because only £{left.with_commas()} of",
+      lot.live.any(bid => bid.paddle == paddle and bid.amount > left),
+    ),
+  ]
+}
+
+test "each lost lot is in the note, and what's said of it is true" {
+  var times_said = List.filled(13, 0)
+  for seed in 0..sales_per_test {
+    records = random_sale(seed)
+    played = replay.play(records)
+    for reader in 1..=4 {
+      text = note_to(reader, records)
+      var has_lost = false
+      for at, lot in records.lots {
+        (_, rest) = text.cut_text("Lot {lot.number}: {lot.title}\n")
+        paddles = lot.written.map(bid => bid.paddle) + lot.live.map(bid => bid.paddle)
+        expect (rest is not none)
+          == (paddles.has(reader) and played[at].outcome.winner?.paddle != reader)
+        (paragraph, _) = (rest else continue).cut('\n')
+        has_lost = true
+        for kind, (words, is_true) in statements(reader, records, played, at) {
+          if not paragraph.contains(words) { continue }
+          expect (seed, paragraph, words, is_true) == (seed, paragraph, words, true)
+          times_said[kind] += 1
+        }
+      }
+
+      expect disclosure.disappointed(played).has(reader) == has_lost
+    }
+  }
+
+  // A sentence that's reworded would otherwise go unchecked.
+  expect not times_said.has(0)
+}
