@@ -1,11 +1,18 @@
 // Where the clerk is in a sale, and how he moves about in it.
+import ./bidding { Paddle }
+import ./disclosure { Account }
 import ./replay { PlayedLot }
 import ./sale { Sale }
+
+pub type Screen = lots | notes
 
 // The state is copied for every key, so the large parts are frozen.
 pub type App {
   pub readonly records: Frozen<Sale>,
   pub readonly played: Frozen<List<PlayedLot>>,
+  pub readonly recipients: Frozen<List<Paddle>>,
+  pub readonly screen: Screen = :lots,
+  pub note_at: Size = 0,
   pub readonly lot_at: Size = 0,
   // How much of the lot has been shown. The hammer counts as one more than its steps.
   pub readonly shown: Size = 0,
@@ -16,7 +23,24 @@ pub fn App.new(take records: Sale) -> App {
   require not records.lots.is_empty()
 
   played = replay.play(records)
-  App { records: Frozen.of(records), played: Frozen.of(played) }
+  recipients = disclosure.disappointed(played)
+  App { records: Frozen.of(records), played: Frozen.of(played), recipients: Frozen.of(recipients) }
+}
+
+pub fn App.account_for(self, paddle: Paddle) -> Account {
+  disclosure.account_for(paddle, @records, @played)
+}
+
+pub fn App.show_lots(edit self) { @screen = :lots }
+
+// Opens at someone who lost the current lot, and prefers the note that was last open.
+pub fn App.show_notes(edit self) {
+  @screen = :notes
+  losers = disclosure.losers(@played[@lot_at])
+  first = losers.first() else return
+  if not losers.has(@recipients[@note_at]) {
+    @note_at = @recipients.find(first) else panic("everyone who lost a lot has a note")
+  }
 }
 
 pub fn App.select_lot(edit self, at: Size) {

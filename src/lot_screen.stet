@@ -39,6 +39,7 @@ fn lot_list(edit state: App) {
     })
 
     state.select_lot(selected)
+    ui.autofocus("lots")
   })
 }
 

@@ -52,6 +52,21 @@ test "the latest step is in view, even after scrolling up" {
   expect screen_after("{down}\r{left}\t\t{up.repeat(30)} ").contains("Sold to Di Dogwood")
 }
 
+test "n opens the note to someone who lost this lot, and l goes back to the same step" {
+  expect screen_after("n").contains("Dear Bo Birch,")
+    and screen_after("n").contains("It sold for £600.")
+  expect screen_after("n{down}").contains("Dear Cy Cedar,")
+  expect screen_after("n{down}ln").contains("Dear Bo Birch,")
+  expect screen_after("n{down}l{down}n").contains("Dear Cy Cedar,")
+  expect screen_after("  nl") == screen_after("  ")
+}
+
+test "a sale with no losers has no notes" {
+  var state = App.new(sale_of([lot([(1, 500)])])), session = ui.Session.new((80, 24))
+  session.send_keys("n")
+  expect render(edit session, edit state).contains("Nobody lost a lot")
+}
+
 test "any keys work on a screen of any size" (columns: u8, rows: u8, choices: List<u8>) {
   var state = sample_app(), session = ui.Session.new((Int(columns), Int(rows)))
   _ = render(edit session, edit state)
