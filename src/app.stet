@@ -12,6 +12,8 @@ pub type App {
   pub readonly played: Frozen<List<PlayedLot>>,
   pub readonly recipients: Frozen<List<Paddle>>,
   pub readonly screen: Screen = :lots,
+  // What came of a save, until the clerk dismisses it.
+  pub notice: Text? = none,
   pub note_at: Size = 0,
   pub readonly lot_at: Size = 0,
   // How much of the lot has been shown. The hammer counts as one more than its steps.

@@ -20,10 +20,10 @@ Options is cli.Cli { folder as "FOLDER" }
 const time_to_stop = 5s
 
 // Takes over the terminal, runs the view until it ends, and then puts the terminal back.
-fn run_on_screen(edit app: App) -> ui.Ending {
+fn run_on_screen(edit app: App, folder: Path) -> ui.Ending {
   (ending, received) = terminal.full_screen(time_to_stop, screen => with ScreenIo = screen.io() {
     ui.run(edit app, (edit draft, edit provider) => with ui.View = edit provider {
-      view.show(edit draft)
+      view.show(edit draft, folder)
     })
   })
 
@@ -43,11 +43,10 @@ fn main() -> u8 {
   }
 
   var app = App.new(records)
-  ending = run_on_screen(edit app) catch e {
+  ending = run_on_screen(edit app, folder) catch e {
     return io.report(1, "lotwon: can't use the terminal: {e}")
   }
 
-  // Save the user's work however it ended, but act on what they chose only after a quit.
   match ending {
     :quit => 0
     :interrupted => 130  // as a shell reports Ctrl-C

@@ -4,8 +4,9 @@ import extra/tui { Style }
 import ./app { App }
 import ./lot_screen
 import ./note_screen
+import ./outbox
 
-pub fn show(edit state: App) {
+pub fn show(edit state: App, sale_folder: Path) {
   ui.label(" {state.records.house}: {state.records.title}", style: Style { bold: true })
   match state.screen {
     :lots => {
@@ -18,6 +19,25 @@ pub fn show(edit state: App) {
     }
   }
 
+  if not state.recipients.is_empty() and ui.is_pressed(:char('s'), help: "save notes") {
+    state.notice = save(state, sale_folder)
+  }
+
   if ui.is_pressed(:char('q'), help: "quit") { ui.quit() }
   ui.key_help()
+  notice_dialog(edit state)
+}
+
+fn save(state: App, sale_folder: Path) -> Text {
+  name = outbox.save_notes(sale_folder, state) catch e { return "The notes weren't all saved: {e}" }
+  "Saved {state.recipients.size.with_noun("note", "notes")} in {name}, inside the sale's folder."
+}
+
+fn notice_dialog(edit state: App) {
+  notice = state.notice else return
+  ui.dialog("notice", "Save notes", () => {
+    ui.text(notice)
+    if ui.button("ok", "OK") or ui.is_pressed(:escape) { state.notice = none }
+    if ui.is_pressed(:char('q')) { ui.quit() }
+  })
 }

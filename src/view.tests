@@ -1,5 +1,8 @@
 // A Session runs the view with no terminal.
+import system { FakeDisk }
 import ./samples { lot, sale_of }
+
+with Fs, Disk, FileInfo, FileControl = FakeDisk.new()
 
 const up = "\x1b[A"
 const down = "\x1b[B"
@@ -16,7 +19,7 @@ fn sample_app() -> App {
 }
 
 fn render(edit session: ui.Session, edit state: App) -> Text {
-  session.render((edit provider) => with ui.View = edit provider { show(edit state) }).text()
+  session.render((edit provider) => with ui.View = edit provider { show(edit state, ".") }).text()
 }
 
 fn screen_after(keys: Str) -> Text {
@@ -65,6 +68,16 @@ test "a sale with no losers has no notes" {
   var state = App.new(sale_of([lot([(1, 500)])])), session = ui.Session.new((80, 24))
   session.send_keys("n")
   expect render(edit session, edit state).contains("Nobody lost a lot")
+}
+
+test "s says where the notes went, until it's dismissed" {
+  expect screen_after("s").contains("Saved 2 notes in notes-1")
+  expect screen_after("s\r") == screen_after("")
+}
+
+test "a save that fails says so" {
+  Fs.free_bytes = 0
+  expect screen_after("s").contains("The notes weren't all saved")
 }
 
 test "any keys work on a screen of any size" (columns: u8, rows: u8, choices: List<u8>) {

@@ -1,6 +1,4 @@
 // Types into the built program, PROGRAM, on a terminal of its own, and checks what it draws.
-//
-// Keep this to starting, a key or two and quitting. Test whole screens with a ui.Session.
 import exec
 import io
 import net
@@ -37,6 +35,15 @@ fn main() {
   wait_for(terminal, edit screen, "Lot 1: Harbour at Dusk")
   terminal.add("\r".bytes)
   wait_for(terminal, edit screen, "Sold to Hugo Bellamy for £1,500.")
+  terminal.add("n".bytes)
+  wait_for(terminal, edit screen, "Dear Edith Varga,")
+  terminal.add("s".bytes)
+  wait_for(terminal, edit screen, "Saved 6 notes in notes-1")
+  saved = io.read_text("sale/notes-1/paddle-11.txt")
+  if not saved.contains("priority") or saved.contains("Hugo") {
+    panic("her note is wrong: {saved}")
+  }
+
   terminal.add("q".bytes)
 
   // Read to the end, since it can't end while the terminal's buffer is full.
