@@ -1,10 +1,12 @@
 // Where the clerk is in a sale, and how he moves about in it.
+import unicode
 import ./bidding { Paddle }
 import ./disclosure { Account }
 import ./replay { PlayedLot }
 import ./sale { Sale }
 
 pub type Screen = lots | notes
+pub data Search { query: Text = "", has_failed: Bool = false }
 
 // The state is copied for every key, so the large parts are frozen.
 pub type App {
@@ -14,6 +16,7 @@ pub type App {
   pub readonly screen: Screen = :lots,
   // What came of a save, until the clerk dismisses it.
   pub notice: Text? = none,
+  pub search: Search? = none,
   pub note_at: Size = 0,
   pub readonly lot_at: Size = 0,
   // How much of the lot has been shown. The hammer counts as one more than its steps.
@@ -72,4 +75,35 @@ pub fn App.step_back(edit self) {
     @select_lot(@lot_at - 1)
     @skip_to_hammer()
   }
+}
+
+// Selects what the query names on the current screen. Returns false if nothing matches.
+pub fn App.go_to_match(edit self, query: Str) -> Bool {
+  match @screen {
+    :lots => {
+      entries = @records.lots.map(lot => Entry { number: lot.number, words: lot.title })
+      @select_lot(find_entry(entries, query, @lot_at) else return false)
+    }
+    :notes => {
+      entries =
+        @recipients.map(paddle => Entry { number: "{paddle}", words: @records.name_of(paddle) })
+      @note_at = find_entry(entries, query, @note_at) else return false
+    }
+  }
+
+  true
+}
+
+type Entry { number: Text, words: Text }
+
+// Finds the entry with this very number, or else the next one whose words contain the query.
+fn find_entry(entries: [Entry], query: Str, current: Size) -> Size? {
+  wanted = unicode.lower(query)
+  if entries.find_where(entry => unicode.lower(entry.number) == wanted) is some(at) { return at }
+  for ahead in 1..=entries.size {
+    at = (current + ahead) % entries.size
+    if unicode.lower(entries[at].words).contains(wanted) { return at }
+  }
+
+  none
 }

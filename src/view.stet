@@ -19,13 +19,40 @@ pub fn show(edit state: App, sale_folder: Path) {
     }
   }
 
+  if ui.is_pressed(:char('/'), help: "find") { state.search = app.Search {} }
   if not state.recipients.is_empty() and ui.is_pressed(:char('s'), help: "save notes") {
     state.notice = save(state, sale_folder)
   }
 
   if ui.is_pressed(:char('q'), help: "quit") { ui.quit() }
   ui.key_help()
+  search_dialog(edit state)
   notice_dialog(edit state)
+}
+
+fn search_dialog(edit state: App) {
+  var search = state.search else return
+  var is_over = false
+  title = match state.screen {
+    :lots => "Find a lot by number or title"
+    :notes => "Find a note by paddle or name"
+  }
+
+  ui.dialog("search", title, () => {
+    if ui.text_input("query", edit search.query) {
+      is_over = state.go_to_match(search.query.trim())
+      search.has_failed = not is_over
+    }
+
+    if ui.has_changed("query", search.query) { search.has_failed = false }
+    if search.has_failed {
+      ui.text("Nothing matches. Esc closes this.", style: ui.theme().error)
+    }
+
+    if ui.is_pressed(:escape) { is_over = true }
+  })
+
+  state.search = if is_over { none } else { search }
 }
 
 fn save(state: App, sale_folder: Path) -> Text {

@@ -80,6 +80,18 @@ test "a save that fails says so" {
   expect screen_after("s").contains("The notes weren't all saved")
 }
 
+test "/ finds a lot or a note" {
+  expect screen_after("/3\r") == screen_after("{down}{down}")
+  expect screen_after("/harb\r") == screen_after(down)
+  expect screen_after("/3\r/harb\r") == screen_after("")
+  expect screen_after("n/{each("3", "CEDAR")}\r").contains("Dear Cy Cedar,")
+}
+
+test "a search that finds nothing says so, and its letters aren't shortcuts" {
+  expect screen_after("/snq\r").contains("Nothing matches")
+  expect screen_after("/snq\r\x1b") == screen_after("")
+}
+
 test "any keys work on a screen of any size" (columns: u8, rows: u8, choices: List<u8>) {
   var state = sample_app(), session = ui.Session.new((Int(columns), Int(rows)))
   _ = render(edit session, edit state)
