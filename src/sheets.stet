@@ -1,7 +1,7 @@
 // Reads a sale from its six CSV files, and refuses one whose records don't fit together.
 import csv
 import time
-import ./bidding { Paddle }
+import ./bidding { LiveChannel, Paddle }
 import ./prices { Amount, Band, Increments }
 import ./sale { Bidder, LiveBid, Lot, Sale, WrittenBid }
 
@@ -17,14 +17,12 @@ type Words = Text
   where not it.is_blank(), "can't be blank",
     not it.chars.any(char => char.is_unsafe_to_print()), "must be one line of plain text"
 
-type Via = room | telephone
-
 data SaleRow is csv.Csv { house: Words, title: Words, currency: Words }
 data IncrementRow is csv.Csv { from: Int, step: Amount }
 data BidderRow is csv.Csv { paddle: Paddle, name: Words, budget: Amount? }
 data LotRow is csv.Csv { lot: Words, title: Words, opening: Amount, reserve: Amount? }
 data WrittenRow is csv.Csv { lot: Words, paddle: Paddle, maximum: Amount, received: Text }
-data LiveRow is csv.Csv { lot: Words, paddle: Paddle, amount: Amount, via: Via }
+data LiveRow is csv.Csv { lot: Words, paddle: Paddle, amount: Amount, via: Text }
 
 // What's wrong with the row that's being read.
 type BadRow { message: Text }
@@ -174,13 +172,12 @@ fn add_live(edit lots: Map<Text, Lot>, bidders: Map<Paddle, Bidder>, text: Str) 
   each_row<LiveRow>(:live, text, row => {
     edit lot = lots.get(row.lot) else fail unknown_lot(row.lot)
     check_paddle(bidders, row.paddle)
-    lot.live.push(LiveBid {
-      paddle: row.paddle,
-      amount: row.amount,
-      channel: match row.via {
-        :room => :room
-        :telephone => :telephone
-      },
-    })
+    channel: LiveChannel = match row.via.lower_ascii() {
+      "room" => :room
+      "telephone" => :telephone
+      else => fail BadRow { message: "via must be room or telephone" }
+    }
+
+    lot.live.push(LiveBid { paddle: row.paddle, amount: row.amount, channel })
   })
 }

@@ -84,7 +84,7 @@ test "a cell that makes no sense is refused, with its column" {
   expect complaint(:increments, "0,0").starts_with("2: step ")
   expect complaint(:live, "2,1,{each("-5", "1.50", "", "9000000000000000000")},room")
     .starts_with("2: amount ")
-  expect complaint(:live, "2,1,100,written").starts_with("2: via ")
+  expect complaint(:live, "2,1,100,written") == "2: via must be room or telephone"
   expect complaint(:written, "2,1,100,{each("2026-12-01", "2026-02-30 09:00")}")
     .starts_with("2: received ")
   expect complaint(:bidders, "1, ,5") == "2: name can't be blank"
