@@ -6,17 +6,19 @@ import settings
 import tasks
 import extra/tui
 
+const patience = 60s
 const sample_files = embed "../sample/"
 
 // Plays the program's output on `screen`, which is a terminal emulator, until that shows `text`.
 fn wait_for(terminal: net.Conn, edit screen: tui.Pane, text: Str) {
   while not screen.frame(0).text().contains(text) {
-    output = tasks.limit_waits(10s, () => terminal.next()) catch _ { none }
+    output = tasks.limit_waits(patience, () => terminal.next()) catch _ { none }
     _ = screen.push(output else panic("it didn't show {text}, but {screen.frame(0).text()}"))
   }
 }
 
-fn main() {
+// Opens sale/, types each group of keys and waits for the text beside it, and then quits.
+fn drive(script: [(Str, Str)]) {
   program = settings.program("PROGRAM") else panic("PROGRAM isn't set")
   options = exec.Start {
     input: :terminal,
@@ -26,27 +28,67 @@ fn main() {
     input_permit: exec.any_input(),
   }
 
-  io.make_folders("sale")
-  for (name, contents) in sample_files { io.save("sale/{name}", contents) }
-
   :started(child) = exec.start("{program} sale", options) else panic("it didn't start")
   terminal = Exec.stream(child, :input) else panic("it has no terminal")
   var screen = tui.Pane.new(80, 24, 0)
-  wait_for(terminal, edit screen, "Lot 1: Harbour at Dusk")
-  terminal.add("\r".bytes)
-  wait_for(terminal, edit screen, "Sold to Hugo Bellamy for £1,500.")
-  terminal.add("n".bytes)
-  wait_for(terminal, edit screen, "Dear Edith Varga,")
-  terminal.add("s".bytes)
-  wait_for(terminal, edit screen, "Saved 6 notes in notes-1")
-  saved = io.read_text("sale/notes-1/paddle-11.txt")
-  if not saved.contains("priority") or saved.contains("Hugo") {
-    panic("her note is wrong: {saved}")
+  wait_for(terminal, edit screen, "Lot 1:")
+  for (keys, text) in script {
+    terminal.add(keys.bytes)
+    wait_for(terminal, edit screen, text)
   }
 
   terminal.add("q".bytes)
 
   // Read to the end, since it can't end while the terminal's buffer is full.
-  while tasks.limit_waits(10s, () => terminal.next()) is not none {}
+  while tasks.limit_waits(patience, () => terminal.next()) is not none {}
   if not exec.wait_for_end(child) is :exited(0) { panic("it didn't end cleanly") }
+}
+
+fn copy_sample() {
+  io.make_folders("sale")
+  for (name, contents) in sample_files { io.save("sale/{name}", contents) }
+}
+
+fn answer_the_absent_bidder() {
+  copy_sample()
+  drive([
+    ("\r", "Sold to Hugo Bellamy for £1,500."),
+    ("n", "Dear Edith Varga,"),
+    ("s", "Saved 6 notes in notes-1"),
+  ])
+
+  saved = io.read_text("sale/notes-1/paddle-11.txt")
+  if not saved.contains("priority") or saved.contains("Hugo") {
+    panic("her note is wrong: {saved}")
+  }
+}
+
+// The sale has 10,000 lots and 300,000 bids, and its last lot takes two million steps.
+fn replay_a_huge_sale() {
+  var bidders = "paddle,name,budget\n", lots = "lot,title,opening,reserve\n"
+  var written = "lot,paddle,maximum,received\n", live = "lot,paddle,amount,via\n"
+  for paddle in 0..100 { bidders.add("{paddle},Client {paddle},\n") }
+  for lot in 1..=10_000 {
+    lots.add("{lot},Picture,100,\n")
+    maximum = if lot == 10_000 { 1_000_000_000 } else { 5000 }
+    for at in 0..10 {
+      written.add("{lot},{(lot + at) % 100},{maximum},2026-12-01 09:15\n")
+    }
+
+    for at in 0..20 {
+      live.add("{lot},{(lot + 50 + at) % 100},{5500 + 500 * at},room\n")
+    }
+  }
+
+  copy_sample()
+  io.save("sale/bidders.csv", bidders)
+  io.save("sale/lots.csv", lots)
+  io.save("sale/written.csv", written)
+  io.save("sale/live.csv", live)
+  drive([("/10000\r\r", "Sold to Client 0 for £1,000,000,000."), ("s", "Saved 100 notes")])
+}
+
+fn main() {
+  answer_the_absent_bidder()
+  replay_a_huge_sale()
 }
