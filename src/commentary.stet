@@ -54,6 +54,10 @@ fn limit_name(order: Order) -> Str {
 
 fn explain_price(records: Sale, played: PlayedLot, step: Step) -> Text {
   terms = played.auction.terms
+  if step.before?.paddle == step.bid.paddle {
+    return "They choose to raise their own bid, to meet the reserve."
+  }
+
   asking = terms.asking(step.before?.amount)
   if step.bid.amount > asking {
     return "A jump past the asking price of {records.money(asking)}."

@@ -33,6 +33,11 @@ test "steps that aren't one increment say why" {
   ]
 }
 
+test "a live bidder who comes up to the reserve isn't said to have a rival" {
+  expect said(samples.lot([], [(1, 500), (1, 600)], reserve: 600))[1]
+    == "They choose to raise their own bid, to meet the reserve."
+}
+
 test "a budget is named when it's what stops the house" {
   expect said(samples.lot([(1, 900)]), [(1, 550)])[0]
     == "The opening price. Their remaining budget of £550 allows no further step."
