@@ -88,6 +88,10 @@ fn Auction.raising_step(self, standing: Bid?) -> Step? {
 // The house's next bid for an absent client, if it has one.
 fn Auction.house_step(self, standing: Bid?) -> Step? {
   claim if result is some(step) { step.before == standing and @is_fair(step) }
+  claim if result is some(step) and @reserve_is_in_reach(standing) {
+    @reserve_is_in_reach(step.after())
+  }
+
   claim if result is none { @is_settled(standing) }
 
   if standing is some(bid) and @priority_step(bid) is some(step) { return step }
@@ -118,6 +122,14 @@ fn Auction.live_step(self, call: Call, standing: Bid?) -> Step {
 pub fn Auction.run(self) -> Outcome {
   claim @is_fair_outcome(result)
 
+  // A seller isn't left with a lot that an absent client would have paid enough for.
+  claim every at in 0..@book.size {
+    if @could_buy(at) { result.winner is not none }
+  }
+
+  // No live bid goes unheard.
+  claim result.steps.count(step => step.bid.channel is not :written) == @calls.size
+
   var steps = List<Step>(), standing: Bid? = none, calls_heard = 0
   loop {
     invariant every step in steps {
@@ -126,6 +138,8 @@ pub fn Auction.run(self) -> Outcome {
 
     invariant is_unbroken(steps) and standing == standing_after(steps)
     invariant if standing is some(bid) { @is_allowed(bid) }
+    invariant @reserve_is_in_reach(standing)
+    invariant steps.count(step => step.bid.channel is not :written) == calls_heard <= @calls.size
 
     step = if @house_step(standing) is some(by_house) {
       by_house
@@ -178,6 +192,28 @@ pub spec fn Auction.is_settled(self, standing: Bid?) -> Bool {
       and if standing is some(bid) and bid.channel is :written and order.allows(bid.amount) {
         any held in 0..=at { @book[held].paddle == bid.paddle }
       }
+  }
+}
+
+// This written bid covers the opening price and the reserve. It has to be its bidder's first, as
+// it is in any sale that loads.
+pub spec fn Auction.could_buy(self, at: Int) -> Bool {
+  order = @book.get(at) else return false
+  order.allows(@terms.opening)
+    and order.allows(@terms.reserve else 0)
+    and every earlier in 0..at { @book[earlier].paddle != order.paddle }
+}
+
+// Nobody who could buy the lot is stuck in the lead below the reserve, since whoever leads there
+// is ahead of them in the book.
+spec fn Auction.reserve_is_in_reach(self, standing: Bid?) -> Bool {
+  bid = standing else return true
+  every at in 0..@book.size {
+    if @could_buy(at) and bid.amount < (@terms.reserve else 0) {
+      any held in 0..at {
+        @book[held].paddle == bid.paddle and @book[held].allows(bid.amount)
+      }
+    }
   }
 }
 
