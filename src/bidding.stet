@@ -138,8 +138,10 @@ pub fn Auction.run(self) -> Outcome {
 
     invariant is_unbroken(steps) and standing == standing_after(steps)
     invariant if standing is some(bid) { @is_allowed(bid) }
-    invariant @reserve_is_in_reach(standing)
     invariant steps.count(step => step.bid.channel is not :written) == calls_heard <= @calls.size
+
+    // This is why a client who could buy the lot always gets to the reserve.
+    invariant @reserve_is_in_reach(standing)
 
     step = if @house_step(standing) is some(by_house) {
       by_house
