@@ -33,3 +33,13 @@
   comes sooner. With no bid yet, it's the opening price.
 - A written bid that can meet the reserve goes straight to it. Nobody bids for the seller.
 - A live bid may jump past the asking price. One below it is shown as refused, and changes nothing.
+- Written bids that have the same time rank in the order of their rows.
+- A sale is refused if one person has two written bids on a lot, since only the clerk knows which
+  was meant. A paddle is a person: two paddles with the same name are two people.
+- Amounts run from 1 to 10^18.
+- Anyone who bid on a lot and didn't get it has a note, even if it went unsold or their bid was
+  refused. One note covers all of their lost lots, and lists what they bought.
+- A note never states a reserve or anyone else's budget.
+- A save that fails says so, and leaves the notes that it had written. The next one uses a new folder.
+- The program exits with 1 if the sale can't be read or there's no terminal, with 2 for a wrong
+  command line, and with 130 after Ctrl-C.
