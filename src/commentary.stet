@@ -87,7 +87,7 @@ fn explain_priority(records: Sale, lot: Lot, step: Step) -> Text {
 }
 
 fn received(lot: Lot, paddle: Paddle) -> Moment {
-  lot.written.first_where(bid => bid.paddle == paddle)?.received
+  lot.written.bids.first_where(bid => bid.paddle == paddle)?.received
     else panic("priority is between written bids")
 }
 

@@ -21,7 +21,9 @@ test "a tie is explained by when the bids arrived" {
 
 test "a tie between bids of the same minute is explained by their rows" {
   var lot = samples.lot([(1, 600), (2, 600)])
-  lot.written[1].received = lot.written[0].received
+  var bids = copy lot.written.bids
+  bids[1].received = bids[0].received
+  lot.written = samples.book_of(bids)
   expect said(lot)[2].contains("both are dated 1970-01-01 00:00, and this one is listed first")
 }
 

@@ -1,5 +1,5 @@
 // Plays a sale's lots in order, and carries each budget from one to the next.
-import ./bidding { Auction, Call, Order, Outcome, Paddle }
+import ./bidding { Auction, Bid, Call, Order, Outcome, Paddle }
 import ./prices { Terms }
 import ./sale { Lot, Sale }
 
@@ -13,6 +13,13 @@ pub fn play(sale: Sale) -> List<PlayedLot> {
   // Nobody's bill is more than their budget.
   claim every paddle: Paddle {
     if sale.budget_of(paddle) is some(budget) { bill(paddle, result) <= budget }
+  }
+
+  // Nobody loses to a written bid that was received after theirs, at a price that they could pay.
+  claim every at, lot in result {
+    if lot.outcome.winner is some(winner) and winner.channel is :written {
+      passes_nobody_over(winner, sale, sale.lots[at], result[..at])
+    }
   }
 
   var played = List<PlayedLot>(), spent = Map<Paddle, Int>()
@@ -48,7 +55,7 @@ fn budget_left(sale: Sale, spent: Map<Paddle, Int>, paddle: Paddle) -> Int? {
 fn prepare(sale: Sale, lot: Lot, spent: Map<Paddle, Int>) -> Auction {
   Auction {
     terms: Terms { opening: lot.opening, reserve: lot.reserve, increments: sale.increments },
-    book: lot.written.map(bid => Order {
+    book: lot.written.bids.map(bid => Order {
       paddle: bid.paddle,
       maximum: bid.maximum,
       budget_left: budget_left(sale, spent, bid.paddle),
@@ -82,11 +89,11 @@ pub spec fn is_prepared(auction: Auction, sale: Sale, lot: Lot, earlier: [Played
   auction.terms.opening == lot.opening
     and auction.terms.reserve == lot.reserve
     and auction.terms.increments == sale.increments
-    and auction.book.size == lot.written.size
+    and auction.book.size == lot.written.bids.size
     and auction.calls.size == lot.live.size
     and (every at, order in auction.book {
-      order.paddle == lot.written[at].paddle
-        and order.maximum == lot.written[at].maximum
+      order.paddle == lot.written.bids[at].paddle
+        and order.maximum == lot.written.bids[at].maximum
         and is_left(order.budget_left, sale, order.paddle, earlier)
     })
     and every at, call in auction.calls {
@@ -94,4 +101,17 @@ pub spec fn is_prepared(auction: Auction, sale: Sale, lot: Lot, earlier: [Played
         and call.amount == lot.live[at].amount
         and is_left(call.budget_left, sale, call.paddle, earlier)
     }
+}
+
+// The price is over the maximum or the budget of each written bid that came before the winner's.
+pub spec fn passes_nobody_over(winner: Bid, sale: Sale, lot: Lot, earlier: [PlayedLot]) -> Bool {
+  every won in lot.written.bids {
+    every lost in lot.written.bids {
+      if won.paddle == winner.paddle and lost.received < won.received {
+        winner.amount > lost.maximum
+          or (sale.budget_of(lost.paddle) is some(budget)
+            and bill(lost.paddle, earlier) + winner.amount > budget)
+      }
+    }
+  }
 }

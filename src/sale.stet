@@ -1,11 +1,11 @@
 // A sale's records, as the clerk loads them.
 import ./bidding { LiveChannel, Paddle }
+import ./book { Book }
 import ./prices { Amount, Increments }
 
 // `budget` is the most that they'll spend over the whole sale.
 pub data Bidder { name: Text, budget: Amount? = none }
 
-pub data WrittenBid { paddle: Paddle, maximum: Amount, received: Moment }
 pub data LiveBid { paddle: Paddle, amount: Amount, channel: LiveChannel }
 
 pub data Lot {
@@ -13,12 +13,12 @@ pub data Lot {
   title: Text,
   opening: Amount,
   reserve: Amount? = none,
-  written: List<WrittenBid> = [],  // The earliest is first.
-  live: List<LiveBid> = [],        // These are in the order they were made.
+  written: Book = Book(),
+  live: List<LiveBid> = [],  // These are in the order they were made.
 }
 
 pub fn Lot.has_bid_from(self, paddle: Paddle) -> Bool {
-  @written.any(bid => bid.paddle == paddle) or @live.any(bid => bid.paddle == paddle)
+  @written.has_bid_from(paddle) or @live.any(bid => bid.paddle == paddle)
 }
 
 pub data Sale {

@@ -1,10 +1,20 @@
 // Small sales for the tests. Lots open at 500 and rise by 100.
 import ./bidding { LiveChannel, Paddle }
+import ./book { Book, WrittenBid }
 import ./prices { Amount, Increments }
-import ./sale { Bidder, LiveBid, Lot, Sale, WrittenBid }
+import ./sale { Bidder, LiveBid, Lot, Sale }
 
 // These have paddles 1 to 4.
 pub const names: List<Text> = ["Ann Ash", "Bo Birch", "Cy Cedar", "Di Dogwood"]
+
+pub fn book_of(bids: [WrittenBid]) -> Book {
+  var written = Book()
+  for bid in bids {
+    if not written.add(bid) { panic("paddle {bid.paddle} has two written bids") }
+  }
+
+  written
+}
 
 // The written bids arrive an hour apart.
 pub fn lot(
@@ -18,11 +28,11 @@ pub fn lot(
     title: "Harbour",
     opening: 500,
     reserve,
-    written: List.filled_by(written.size, at => WrittenBid {
+    written: book_of(List.filled_by(written.size, at => WrittenBid {
       paddle: written[at].0,
       maximum: written[at].1,
       received: Moment.epoch() + 1h * at,
-    }),
+    })),
     live: live.map(((paddle, amount)) => LiveBid { paddle, amount, channel }),
   }
 }

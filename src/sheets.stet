@@ -2,8 +2,9 @@
 import csv
 import time
 import ./bidding { LiveChannel, Paddle }
+import ./book { WrittenBid }
 import ./prices { Amount, Band, Increments }
-import ./sale { Bidder, LiveBid, Lot, Sale, WrittenBid }
+import ./sale { Bidder, LiveBid, Lot, Sale }
 
 pub type Sheet = sale | increments | bidders | lots | written | live
 
@@ -157,15 +158,10 @@ fn add_written(edit lots: Map<Text, Lot>, bidders: Map<Paddle, Bidder>, text: St
       else fail BadRow { message: "received must be a date and time, such as 2026-12-01 09:15" }
 
     // Only the clerk knows which of the two the client meant.
-    if lot.written.any(bid => bid.paddle == row.paddle) {
+    if not lot.written.add(WrittenBid { paddle: row.paddle, maximum: row.maximum, received }) {
       fail BadRow { message: "paddle {row.paddle} already has a written bid on lot {row.lot}" }
     }
-
-    lot.written.push(WrittenBid { paddle: row.paddle, maximum: row.maximum, received })
   })
-
-  // The sort is stable, so bids that have the same time stay in the file's order.
-  for _, edit lot in lots { lot.written.sort_by(bid => bid.received) }
 }
 
 fn add_live(edit lots: Map<Text, Lot>, bidders: Map<Paddle, Bidder>, text: Str) {

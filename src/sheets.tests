@@ -37,7 +37,7 @@ test "a sale is read with its lots and live bids in the order listed" {
   expect loaded.increments == Increments { first_step: 50, bands: [Band { from: 1000, step: 100 }] }
   expect loaded.budget_of(1) == 2000 and loaded.budget_of(2) is none
   expect loaded.lots.map(lot => (lot.opening, lot.reserve)) == [(500, 800), (100, none)]
-  expect loaded.lots[0].written.map(bid => (bid.paddle, bid.maximum)) == [(1, 900)]
+  expect loaded.lots[0].written.bids.map(bid => (bid.paddle, bid.maximum)) == [(1, 900)]
   expect loaded.lots[0].live == [
     LiveBid { paddle: 2, amount: 850, channel: :telephone },
     LiveBid { paddle: 3, amount: 600, channel: :room },
@@ -49,7 +49,7 @@ test "written bids go by the time they arrived, and then by their rows" {
     :written,
     "2,3,900,2026-12-02 08:00\n2,1,900,2026-12-02 08:00\n2,2,900,2026-12-01 23:59:30",
   )
-  expect loaded.lots[1].written.map(bid => bid.paddle) == [2, 3, 1]
+  expect loaded.lots[1].written.bids.map(bid => bid.paddle) == [2, 3, 1]
 }
 
 test "a spreadsheet's export is read" {

@@ -51,11 +51,13 @@ test "nobody else's note changes if an unspent maximum is raised" {
     keen = 1 + seed % 4
     var raised = copy records
     for at, played in replay.play(records) {
-      edit bid = raised.lots[at].written.first_where(each => each.paddle == keen) else continue
+      var bids = copy records.lots[at].written.bids
+      edit bid = bids.first_where(each => each.paddle == keen) else continue
       has_won =
         played.outcome.winner is some(won) and won.paddle == keen and won.amount <= bid.maximum
       was_held_back = played.auction.budget_left(keen) is some(left) and left <= bid.maximum
       if has_won or was_held_back { bid.maximum += 1 + seed }
+      raised.lots[at].written = samples.book_of(bids)
     }
 
     for reader in 1..=4 {
@@ -74,13 +76,13 @@ fn statements(paddle: Paddle, records: Sale, played: [PlayedLot], at: Size) -> L
     if earlier.outcome.winner is some(bid) and bid.paddle == paddle { left -= bid.amount }
   }
 
-  mine = lot.written.first_where(bid => bid.paddle == paddle)
+  mine = lot.written.bids.first_where(bid => bid.paddle == paddle)
   maximum = mine?.maximum else 0
   limit = min(maximum, left)
   taken = played[at].outcome.steps.filter(step => step.is_taken())
   my_best = taken.last_where(step => step.bid.paddle == paddle)?.bid.amount else 0
   winner_was_earlier = mine is some(own)
-    and lot.written.any(
+    and lot.written.bids.any(
       bid => bid.paddle == winner?.paddle and bid.received < own.received and bid.maximum >= price
     )
   [
@@ -113,7 +115,7 @@ test "each lost lot is in the note, and what's said of it is true" {
       var has_lost = false
       for at, lot in records.lots {
         (_, rest) = text.cut_text("Lot {lot.number}: {lot.title}\n")
-        paddles = lot.written.map(bid => bid.paddle) + lot.live.map(bid => bid.paddle)
+        paddles = lot.written.bids.map(bid => bid.paddle) + lot.live.map(bid => bid.paddle)
         expect (rest is not none)
           == (paddles.has(reader) and played[at].outcome.winner?.paddle != reader)
         (paragraph, _) = (rest else continue).cut('\n')
