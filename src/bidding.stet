@@ -88,6 +88,7 @@ fn Auction.raising_step(self, standing: Bid?) -> Step? {
 // The house's next bid for an absent client, if it has one.
 fn Auction.house_step(self, standing: Bid?) -> Step? {
   claim if result is some(step) { step.before == standing and @is_fair(step) }
+  claim if result is some(step) { @is_house_bid(step) }
   claim if result is some(step) and @reserve_is_in_reach(standing) {
     @reserve_is_in_reach(step.after())
   }
@@ -127,6 +128,11 @@ pub fn Auction.run(self) -> Outcome {
     if @could_buy(at) { result.winner is not none }
   }
 
+  // An absent client is never overcharged.
+  claim if result.winner is some(winner) and winner.channel is :written {
+    @is_forced_price(winner, result.steps)
+  }
+
   // No live bid goes unheard.
   claim result.steps.count(step => step.bid.channel is not :written) == @calls.size
 
@@ -136,8 +142,17 @@ pub fn Auction.run(self) -> Outcome {
       if step.is_taken() { @is_fair(step) }
     }
 
+    invariant every step in steps {
+      if step.bid.channel is :written { @is_house_bid(step) }
+    }
+
+    invariant if standing is some(bid) and bid.channel is :written { @is_forced_price(bid, steps) }
     invariant is_unbroken(steps) and standing == standing_after(steps)
     invariant if standing is some(bid) { @is_allowed(bid) }
+    invariant if standing is some(bid) {
+      any step in steps { step.is_taken() and step.bid == bid }
+    }
+
     invariant steps.count(step => step.bid.channel is not :written) == calls_heard <= @calls.size
 
     // This is why a client who could buy the lot always gets to the reserve.
@@ -183,6 +198,43 @@ pub spec fn Auction.is_fair(self, step: Step) -> Bool {
   @is_allowed(step.bid)
     and if step.before is some(own) and own.paddle == step.bid.paddle {
       step.bid.channel is not :written and own.amount < (@terms.reserve else 0) <= step.bid.amount
+    }
+}
+
+// The house bids the asking price, for the earliest client who can pay it and doesn't lead. It
+// bids more only to go to a reserve that they can meet, and less only to match a later written bid.
+pub spec fn Auction.is_house_bid(self, step: Step) -> Bool {
+  asking = @terms.asking(step.before?.amount)
+  reserve = @terms.reserve else 0
+  step.bid.channel is :written and match step.move {
+    :raise | :to_reserve => @book.first_where(
+      order => step.before?.paddle != order.paddle and order.allows(asking)
+    ) is some(client)
+      and step.bid.paddle == client.paddle
+      and (step.move is :to_reserve) == (asking < reserve and client.allows(reserve))
+      and step.bid.amount == if step.move is :to_reserve { reserve } else { asking }
+    :priority => step.before is some(later)
+      and later.channel is :written
+      and step.bid.amount == later.amount
+      and @book.first_where(order => order.allows(later.amount))?.paddle == step.bid.paddle
+    :live | :refused(_) => false
+  }
+}
+
+// The seller asked for this much, or another written bid was good for it. Otherwise it's at most
+// one step over a bid that had to be beaten: a live one, or a written one that's ahead in the book.
+pub spec fn Auction.is_forced_price(self, bid: Bid, steps: [Step]) -> Bool {
+  bid.amount == @terms.opening
+    or bid.amount == @terms.reserve
+    or (any rival in @book { rival.paddle != bid.paddle and rival.allows(bid.amount) })
+    or any step in steps { step.is_taken() and @had_to_beat(bid, step.bid) }
+}
+
+pub spec fn Auction.had_to_beat(self, bid: Bid, rival: Bid) -> Bool {
+  rival.paddle != bid.paddle
+    and bid.amount <= rival.amount + @terms.increments.step_at(rival.amount)
+    and if rival.channel is :written {
+      @book.first_where(order => order.allows(rival.amount))?.paddle == rival.paddle
     }
 }
 
@@ -235,6 +287,9 @@ pub spec fn Auction.is_fair_outcome(self, outcome: Outcome) -> Bool {
   is_unbroken(outcome.steps)
     and (every step in outcome.steps {
       if step.is_taken() { @is_fair(step) }
+    })
+    and (every step in outcome.steps {
+      if step.bid.channel is :written { @is_house_bid(step) }
     })
     and @is_settled(last)
     and outcome.winner == (if is_sold { last } else { none })

@@ -10,6 +10,13 @@ pub data Band { from: Amount, step: Amount }
 pub data Increments { first_step: Amount, bands: List<Band> = [] }
 
 pub fn Increments.step_at(self, price: Amount) -> Amount {
+  claim if @bands.all(band => price < band.from) { result == @first_step }
+  claim every at, band in @bands {
+    if band.from <= price and @bands[at + 1..].all(higher => price < higher.from) {
+      result == band.step
+    }
+  }
+
   @bands.last_where(band => band.from <= price)?.step else @first_step
 }
 
@@ -24,6 +31,13 @@ pub fn Terms.meets_reserve(self, price: Int) -> Bool {
 // go unsold although someone had offered what its seller wanted.
 pub fn Terms.asking(self, standing: Amount?) -> Int {
   claim if standing is some(price) { result > price } else { result == @opening }
+
+  // It's one step up, unless that would pass the reserve.
+  claim if standing is some(price) {
+    full_step = price + @increments.step_at(price)
+    reserve = @reserve else 0
+    result == if price < reserve { min(full_step, reserve) } else { full_step }
+  }
 
   price = standing else return @opening
   next = price + @increments.step_at(price)
