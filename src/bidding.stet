@@ -110,7 +110,7 @@ fn Auction.refusal(self, call: Call, standing: Bid?) -> Refusal? {
 }
 
 fn Auction.live_step(self, call: Call, standing: Bid?) -> Step {
-  claim result.before == standing
+  claim result.before == standing and @is_answer(result, call)
   claim if @calls.has(call) and result.is_taken() { @is_fair(result) }
 
   Step {
@@ -128,6 +128,18 @@ pub fn Auction.run(self) -> Outcome {
     if @could_buy(at) { result.winner is not none }
   }
 
+  // Nor with one that a live bidder offered enough for, and could afford.
+  claim every call in @calls {
+    if @would_buy(call) { result.winner is not none }
+  }
+
+  // No lot sells for less than a bid that was taken.
+  claim if result.winner is some(winner) {
+    every step in result.steps {
+      if step.is_taken() { step.bid.amount <= winner.amount }
+    }
+  }
+
   // An absent client is never overcharged.
   claim if result.winner is some(winner) and winner.channel is :written {
     @is_forced_price(winner, result.steps)
@@ -139,11 +151,13 @@ pub fn Auction.run(self) -> Outcome {
   var steps = List<Step>(), standing: Bid? = none, calls_heard = 0
   loop {
     invariant every step in steps {
-      if step.is_taken() { @is_fair(step) }
+      if step.is_taken() {
+        @is_fair(step) and step.bid.amount <= (standing?.amount else 0)
+      }
     }
 
     invariant every step in steps {
-      if step.bid.channel is :written { @is_house_bid(step) }
+      if step.bid.channel is :written { @is_house_bid(step) } else { @is_settled(step.before) }
     }
 
     invariant if standing is some(bid) and bid.channel is :written { @is_forced_price(bid, steps) }
@@ -154,6 +168,12 @@ pub fn Auction.run(self) -> Outcome {
     }
 
     invariant steps.count(step => step.bid.channel is not :written) == calls_heard <= @calls.size
+    invariant @answers_calls(steps, calls_heard)
+    invariant every call in @calls[..calls_heard] {
+      if @would_buy(call) {
+        standing is some(bid) and bid.amount >= (@terms.reserve else 0)
+      }
+    }
 
     // This is why a client who could buy the lot always gets to the reserve.
     invariant @reserve_is_in_reach(standing)
@@ -238,6 +258,37 @@ pub spec fn Auction.had_to_beat(self, bid: Bid, rival: Bid) -> Bool {
     }
 }
 
+pub spec fn Call.is_affordable(self) -> Bool { @amount <= (@budget_left else @amount) }
+
+pub spec fn Auction.would_buy(self, call: Call) -> Bool {
+  call.is_affordable() and call.amount >= max(@terms.opening, @terms.reserve else 0)
+}
+
+// The call is recorded as it was made. It's taken unless there's a true reason to refuse it.
+pub spec fn Auction.is_answer(self, step: Step, call: Call) -> Bool {
+  is_enough = call.amount >= @terms.asking(step.before?.amount)
+  is_needless = step.before is some(own)
+    and own.paddle == call.paddle
+    and not (own.amount < (@terms.reserve else 0) <= call.amount)
+  step.bid.paddle == call.paddle
+    and step.bid.amount == call.amount
+    and step.bid.channel == call.channel
+    and match step.move {
+      :live => call.is_affordable() and is_enough and not is_needless
+      :refused(:over_budget) => not call.is_affordable()
+      :refused(:already_leading) => is_needless
+      :refused(:too_low) => not is_enough
+      :raise | :to_reserve | :priority => false
+    }
+}
+
+// The live steps answer the first `count` calls, each once and in order.
+pub spec fn Auction.answers_calls(self, steps: [Step], count: Int) -> Bool {
+  answers = steps.filter(step => step.bid.channel is not :written)
+  answers.size == count <= @calls.size
+    and every at, step in answers { @is_answer(step, @calls[at]) }
+}
+
 // The house has done all that it can. No other written bid can pay the asking price, and if a
 // written bid stands, no earlier one could pay its price.
 pub spec fn Auction.is_settled(self, standing: Bid?) -> Bool {
@@ -280,7 +331,8 @@ pub spec fn is_unbroken(steps: [Step]) -> Bool {
   }
 }
 
-// Every bid is fair, the house left nothing undone, and the last bid wins if it meets the reserve.
+// Every bid is fair, each call is answered once the house has nothing to add, the house left
+// nothing undone, and the last bid wins if it meets the reserve.
 pub spec fn Auction.is_fair_outcome(self, outcome: Outcome) -> Bool {
   last = standing_after(outcome.steps)
   is_sold = last is some(bid) and bid.amount >= (@terms.reserve else 0)
@@ -289,8 +341,9 @@ pub spec fn Auction.is_fair_outcome(self, outcome: Outcome) -> Bool {
       if step.is_taken() { @is_fair(step) }
     })
     and (every step in outcome.steps {
-      if step.bid.channel is :written { @is_house_bid(step) }
+      if step.bid.channel is :written { @is_house_bid(step) } else { @is_settled(step.before) }
     })
+    and @answers_calls(outcome.steps, @calls.size)
     and @is_settled(last)
     and outcome.winner == (if is_sold { last } else { none })
     and if outcome.winner is some(winner) { @is_allowed(winner) }

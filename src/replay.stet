@@ -99,6 +99,7 @@ pub spec fn is_prepared(auction: Auction, sale: Sale, lot: Lot, earlier: [Played
     and every at, call in auction.calls {
       call.paddle == lot.live[at].paddle
         and call.amount == lot.live[at].amount
+        and call.channel == lot.live[at].channel
         and is_left(call.budget_left, sale, call.paddle, earlier)
     }
 }
