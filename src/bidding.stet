@@ -121,6 +121,7 @@ fn Auction.live_step(self, call: Call, standing: Bid?) -> Step {
 }
 
 pub fn Auction.run(self) -> Outcome {
+  claim terminates
   claim @is_fair_outcome(result)
 
   // A seller isn't left with a lot that an absent client would have paid enough for.
@@ -150,6 +151,13 @@ pub fn Auction.run(self) -> Outcome {
 
   var steps = List<Step>(), standing: Bid? = none, calls_heard = 0
   loop {
+    // Each step answers a call or raises the price, apart from one takeover at each price.
+    decreases (
+      @calls.size - calls_heard,
+      Int.max_value() - (standing?.amount else 0),
+      if standing is some(bid) and not @has_priority(bid) { 1 } else { 0 },
+    )
+
     invariant every step in steps {
       if step.is_taken() {
         @is_fair(step) and step.bid.amount <= (standing?.amount else 0)
@@ -221,6 +229,11 @@ pub spec fn Auction.is_fair(self, step: Step) -> Bool {
     }
 }
 
+// Its bidder is the earliest in the book who can pay this much.
+pub spec fn Auction.has_priority(self, bid: Bid) -> Bool {
+  @book.first_where(order => order.allows(bid.amount))?.paddle == bid.paddle
+}
+
 // The house bids the asking price, for the earliest client who can pay it and doesn't lead. It
 // bids more only to go to a reserve that they can meet, and less only to match a later written bid.
 pub spec fn Auction.is_house_bid(self, step: Step) -> Bool {
@@ -236,7 +249,8 @@ pub spec fn Auction.is_house_bid(self, step: Step) -> Bool {
     :priority => step.before is some(later)
       and later.channel is :written
       and step.bid.amount == later.amount
-      and @book.first_where(order => order.allows(later.amount))?.paddle == step.bid.paddle
+      and step.bid.paddle != later.paddle
+      and @has_priority(step.bid)
     :live | :refused(_) => false
   }
 }
@@ -253,9 +267,7 @@ pub spec fn Auction.is_forced_price(self, bid: Bid, steps: [Step]) -> Bool {
 pub spec fn Auction.had_to_beat(self, bid: Bid, rival: Bid) -> Bool {
   rival.paddle != bid.paddle
     and bid.amount <= rival.amount + @terms.increments.step_at(rival.amount)
-    and if rival.channel is :written {
-      @book.first_where(order => order.allows(rival.amount))?.paddle == rival.paddle
-    }
+    and if rival.channel is :written { @has_priority(rival) }
 }
 
 pub spec fn Call.is_affordable(self) -> Bool { @amount <= (@budget_left else @amount) }

@@ -6,6 +6,7 @@ import ./sale { Lot, Sale }
 pub data PlayedLot { auction: Auction, outcome: Outcome }
 
 pub fn play(sale: Sale) -> List<PlayedLot> {
+  claim terminates
   claim result.size == sale.lots.size
   claim every lot in result { lot.auction.is_fair_outcome(lot.outcome) }
   claim every at, lot in result { is_prepared(lot.auction, sale, sale.lots[at], result[..at]) }
