@@ -1,30 +1,11 @@
 // Checks the notes of thousands of small sales against the records that they came from.
-import random
 import ./bidding { Paddle }
 import ./disclosure
 import ./note
-import ./prices { Amount }
+import ./random_sales { random_sale, sales_per_test }
 import ./replay { PlayedLot }
 import ./sale { Sale }
 import ./samples
-
-const sales_per_test = 2000
-
-// Amounts are few and close together, so that ties and near misses are common.
-fn some_amount(edit rng: random.Rng) -> Amount { 400 + 50 * rng.below(14) }
-
-fn random_sale(seed: Int) -> Sale {
-  var rng = random.new(seed)
-  lots = List.filled_by(3, _ => {
-    var paddles: List<Paddle> = [1, 2, 3, 4]
-    rng.shuffle(edit paddles)
-    written = paddles[..rng.below(5)].map(paddle => (paddle, some_amount(edit rng)))
-    live = List.filled_by(rng.below(6), _ => (paddles[rng.below(4)], some_amount(edit rng)))
-    samples.lot(written, live, if rng.below(2) == 0 { some_amount(edit rng) } else { none })
-  })
-
-  samples.sale_of(lots, [(1, some_amount(edit rng)), (2, 600 + some_amount(edit rng))])
-}
 
 fn note_to(paddle: Paddle, records: Sale) -> Text {
   note.draft(disclosure.account_for(paddle, records, replay.play(records)))
@@ -66,6 +47,15 @@ test "nobody else's note changes if an unspent maximum is raised" {
   }
 }
 
+fn step_over(price: Int, records: Sale) -> Int {
+  var step = records.increments.first_step
+  for band in records.increments.bands {
+    if band.from <= price { step = band.step }
+  }
+
+  step
+}
+
 // Pairs each thing that a note may say about a lot with whether the records bear it out.
 fn statements(paddle: Paddle, records: Sale, played: [PlayedLot], at: Size) -> List<(Text, Bool)> {
   lot = records.lots[at]
@@ -81,9 +71,16 @@ fn statements(paddle: Paddle, records: Sale, played: [PlayedLot], at: Size) -> L
   limit = min(maximum, left)
   taken = played[at].outcome.steps.filter(step => step.is_taken())
   my_best = taken.last_where(step => step.bid.paddle == paddle)?.bid.amount else 0
+  next = price + step_over(price, records)
+  (my_row, winners_row) = (
+    lot.written.bids.find_where(bid => bid.paddle == paddle) else 0,
+    lot.written.bids.find_where(bid => bid.paddle == winner?.paddle) else 0,
+  )
   winner_was_earlier = mine is some(own)
     and lot.written.bids.any(
-      bid => bid.paddle == winner?.paddle and bid.received < own.received and bid.maximum >= price
+      bid => bid.paddle == winner?.paddle
+        and (bid.received, winners_row) < (own.received, my_row)
+        and bid.maximum >= price
     )
   [
     ("It sold for £{price.with_commas()}.", winner is not none),
@@ -96,7 +93,7 @@ fn statements(paddle: Paddle, records: Sale, played: [PlayedLot], at: Size) -> L
     ("we never bid past a budget", left < price <= maximum),
     ("in our book before yours", winner_was_earlier and price <= limit),
     ("You held the bid until", taken.last()?.before?.paddle == paddle),
-    ("£{(price + 100).with_commas()}, which is more than we could bid", price + 100 > limit),
+    ("£{next.with_commas()}, which is more than we could bid", next > limit),
     ("was later outbid", 0 < my_best < price),
     (
       "because only £{left.with_commas()} of",
