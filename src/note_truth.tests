@@ -1,0 +1,228 @@
+// Checks every sentence in the notes of thousands of small sales against the records. It works out
+// all that could truly be said about a lost lot, and a note may say nothing else.
+import ./bidding { Bid, Paddle, Step }
+import ./disclosure
+import ./note
+import ./random_sales { random_sale, sales_per_test }
+import ./replay { PlayedLot }
+import ./sale { Lot, Sale }
+
+// What happened on one lot. `left` is what the reader could still spend.
+type Facts { records: Sale, lot: Lot, reader: Paddle, left: Int, steps: List<Step>, winner: Bid? }
+
+fn Facts.new(reader: Paddle, records: Sale, played: [PlayedLot], at: Size) -> Facts {
+  var left: Int = records.bidders[reader].budget else 1_000_000
+  for earlier in played[..at] {
+    if earlier.outcome.winner is some(bid) and bid.paddle == reader { left -= bid.amount }
+  }
+
+  outcome = played[at].outcome
+  Facts {
+    records,
+    lot: records.lots[at],
+    reader,
+    left,
+    steps: outcome.steps,
+    winner: outcome.winner,
+  }
+}
+
+fn pounds(amount: Int) -> Text { "£{amount.with_commas()}" }
+
+fn Facts.one_step_over(self, price: Int) -> Int {
+  var step = @records.increments.first_step
+  for band in @records.increments.bands {
+    if band.from <= price { step = band.step }
+  }
+
+  price + step
+}
+
+fn Facts.missed_reserve(self, amount: Int) -> Bool {
+  @winner is none and amount < (@lot.reserve else 0)
+}
+
+fn Facts.lost_to_earlier_bid(self) -> Bool {
+  winner = @winner else return false
+  bids = @lot.written.bids
+  mine = bids.find_where(bid => bid.paddle == @reader) else return false
+  theirs = bids.find_where(bid => bid.paddle == winner.paddle) else return false
+  winner.channel is :written
+    and (bids[theirs].received, theirs) < (bids[mine].received, mine)
+    and bids[theirs].maximum >= winner.amount
+}
+
+// Something that a note may say, and whether the records bear it out.
+type Statement = (Text, Bool)
+
+fn Facts.about_result(self) -> List<Statement> {
+  [
+    ("It sold for {pounds(@winner?.amount else 0)}.", @winner is not none),
+    ("It was not sold.", @winner is none),
+  ]
+}
+
+fn Facts.about_maximum(self, maximum: Int) -> List<Statement> {
+  (price, limit) = (@winner?.amount else 0, min(maximum, @left))
+  (yours, opening) = (pounds(maximum), pounds(@lot.opening))
+  next = "The next bid would have been {pounds(@one_step_over(price))}, "
+    + "which is more than we could bid for you."
+  is_tie = @winner is not none and price <= limit < @one_step_over(price)
+  did_hold = is_tie and @steps.last_where(step => step.is_taken())?.before?.paddle == @reader
+  held = "You held the bid until someone offered {pounds(price)}"
+  first = "and the first to bid an amount holds it. {next}"
+  reasons: List<Statement> = [
+    ("That was below the opening price of {opening}.", limit < @lot.opening),
+    ("That was below the seller's reserve.", @missed_reserve(limit)),
+    ("The price went above that, and we never bid past a budget.", @left < price <= maximum),
+    (
+      "Another written bid was also good for {pounds(price)}, "
+        + "and it had priority because it was in our book before yours. {next}",
+      is_tie and @lost_to_earlier_bid(),
+    ),
+    ("{held} in the room, {first}", did_hold and @winner?.channel == :room),
+    ("{held} by telephone, {first}", did_hold and @winner?.channel == :telephone),
+  ]
+
+  var statements: List<Statement> = [
+    (
+      "The opening price of {opening} was above your written maximum of {yours}.",
+      maximum < @lot.opening,
+    ),
+    ("That is above your written maximum of {yours}.", maximum < price),
+  ]
+
+  budget: Text = if @left < maximum {
+    ", but only {pounds(@left)} of your budget was available"
+  } else {
+    ""
+  }
+
+  for (words, is_true) in reasons {
+    statements.push(("Your written maximum was {yours}{budget}. {words}", is_true))
+  }
+
+  statements
+}
+
+fn Facts.about_offer(self, step: Step) -> List<Statement> {
+  (amount, stood) = (step.bid.amount, step.before?.amount else 0)
+  manner = if step.bid.channel is :room { "in the room" } else { "by telephone" }
+  bid = "Your bid of {pounds(amount)} {manner}"
+  refused = "Your offer of {pounds(amount)} {manner} could not be taken, because"
+  held = "{refused} you already held the bid, at {pounds(stood)}. That bid"
+  price = @winner?.amount else 0
+  was_refused = not step.is_taken()
+  did_hold = was_refused and step.before?.paddle == @reader
+  [
+    ("{bid} was later outbid.", step.is_taken() and amount < price),
+    ("{bid} was below the seller's reserve.", step.is_taken() and @missed_reserve(amount)),
+    (
+      "{refused} only {pounds(@left)} of your budget was available.",
+      was_refused and amount > @left,
+    ),
+    ("{held} was later outbid.", did_hold and stood < price),
+    ("{held} was below the seller's reserve.", did_hold and @missed_reserve(stood)),
+    (
+      "{refused} it was less than a full step above the standing bid of {pounds(stood)}.",
+      was_refused and 0 < stood < amount < @one_step_over(stood),
+    ),
+    ("{refused} the bidding had already reached {pounds(stood)}.", was_refused and amount <= stood),
+    (
+      "{refused} it was below the opening price of {pounds(@lot.opening)}.",
+      was_refused and amount < @lot.opening,
+    ),
+  ]
+}
+
+// A reader would wonder about their last bid that was taken, and about a refused one that was their
+// highest or reached the price.
+fn Facts.is_owed_a_reason(self, step: Step, offers: [Step]) -> Bool {
+  higher = offers.filter(other => other.bid.amount > step.bid.amount)
+  if step.is_taken() { return not higher.any(other => other.is_taken()) }
+  higher.is_empty() or (@winner is some(winner) and step.bid.amount >= winner.amount)
+}
+
+// Something that the reader may ask about a lot. If `is_owed`, the note has to answer it.
+type Question { topic: Topic, answers: List<Statement>, is_owed: Bool = true }
+type Topic = outcome | maximum | offer
+
+fn Facts.questions(self) -> List<Question> {
+  var questions: List<Question> = [Question { topic: :outcome, answers: @about_result() }]
+  if @lot.written.bids.first_where(bid => bid.paddle == @reader) is some(mine) {
+    questions.push(Question { topic: :maximum, answers: @about_maximum(mine.maximum) })
+  }
+
+  offers = @steps.filter(step => step.bid.paddle == @reader and step.bid.channel is not :written)
+  questions + offers.map(step => Question {
+    topic: :offer,
+    answers: @about_offer(step),
+    is_owed: @is_owed_a_reason(step, offers),
+  })
+}
+
+// Lists what's false or missing in the paragraph, and counts each kind of answer that it gives.
+fn Facts.faults(self, paragraph: Str, edit times_said: Map<(Topic, Int), Int>) -> List<Text> {
+  var faults = List<Text>(), unexplained = "{paragraph}"
+  for question in @questions() {
+    var is_answered = false
+    for kind, (words, is_true) in question.answers {
+      edit count = times_said.get_or_insert((question.topic, kind), 0)
+      if not (is_true and paragraph.contains(words)) { continue }
+      count += 1
+      is_answered = true
+      unexplained = unexplained.replace(words, "")
+    }
+
+    if question.is_owed and not is_answered { faults.push("the {question.topic} isn't explained") }
+  }
+
+  if not unexplained.is_blank() { faults.push("this isn't borne out: {unexplained.trim()}") }
+  faults
+}
+
+test "each lost lot is in the note with its reason, and every sentence about it is true" {
+  var times_said = Map<(Topic, Int), Int>()
+  for seed in 0..sales_per_test {
+    records = random_sale(seed)
+    played = replay.play(records)
+    for reader in 1..=4 {
+      text = note.draft(disclosure.account_for(reader, records, played))
+      var has_lost = false
+      for at, lot in records.lots {
+        (_, rest) = text.cut_text("Lot {lot.number}: {lot.title}\n")
+        paddles = lot.written.bids.map(bid => bid.paddle) + lot.live.map(bid => bid.paddle)
+        expect (rest is not none)
+          == (paddles.has(reader) and played[at].outcome.winner?.paddle != reader)
+        (paragraph, _) = (rest else continue).cut('\n')
+        has_lost = true
+        faults = Facts(reader, records, played, at).faults(paragraph, edit times_said)
+        expect (seed, paragraph, faults) == (seed, paragraph, List<Text>())
+      }
+
+      expect disclosure.disappointed(played).has(reader) == has_lost
+    }
+  }
+
+  // The sales are varied enough to call for every sentence.
+  expect times_said.size == 18 and times_said.all((_, count) => count > 0)
+}
+
+test "a note lists just the lots that its reader bought, at their prices" {
+  for seed in 0..sales_per_test {
+    records = random_sale(seed)
+    played = replay.play(records)
+    reader = 1 + seed % 4
+    var bought = ""
+    for at, lot in records.lots {
+      if played[at].outcome.winner is some(bid) and bid.paddle == reader {
+        bought.add("\nLot {lot.number}: {lot.title}, for {pounds(bid.amount)}")
+      }
+    }
+
+    text = note.draft(disclosure.account_for(reader, records, played))
+    (_, rest) = text.cut_text("you bought:")
+    expect (rest is none) == bought.is_empty()
+    expect (rest else "").cut_text("\n\n").0 == bought
+  }
+}
