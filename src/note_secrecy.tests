@@ -1,4 +1,5 @@
 // Changes the secrets of thousands of small sales, and checks that the notes stay the same.
+import random
 import ./bidding { Paddle }
 import ./disclosure
 import ./note
@@ -45,4 +46,58 @@ test "nobody else's note changes if an unspent maximum is raised" {
       if reader != keen { expect note_to(reader, raised) == note_to(reader, records) }
     }
   }
+}
+
+// What the reader saw for themselves: how each lot ended, and how their live bids were answered.
+fn witnessed(reader: Paddle, records: Sale) -> Text {
+  var seen = ""
+  for played in replay.play(records) {
+    for step in played.outcome.steps {
+      if step.bid.paddle == reader and step.bid.channel is not :written {
+        seen.add("{step.move} at {step.before?.amount else 0}, ")
+      }
+    }
+
+    if played.outcome.winner is some(bid) {
+      seen.add("sold {bid.amount} {bid.channel} {bid.paddle == reader}")
+    }
+
+    seen.add("\n")
+  }
+
+  seen
+}
+
+type Secret = reserve | budget | maximum
+
+fn redraw(secret: Secret, edit records: Sale, owner: Paddle, edit rng: random.Rng) {
+  at = rng.below(records.lots.size)
+  match secret {
+    :reserve => records.lots[at].reserve = random_sales.some_reserve(edit rng)
+    :budget => records.bidders[owner].budget = random_sales.some_budget(edit rng)
+    :maximum => {
+      var bids = copy records.lots[at].written.bids
+      edit bid = bids.first_where(each => each.paddle == owner) else return
+      bid.maximum = random_sales.some_amount(edit rng)
+      records.lots[at].written = samples.book_of(bids)
+    }
+  }
+}
+
+test "a note tells no more of a reserve, a budget or a maximum than its reader witnessed" {
+  secret = each(Secret.all)
+  var compared = 0
+  for seed in 0..sales_per_test {
+    records = random_sale(seed)
+    var rng = random.new(-1 - seed)
+    for reader in 1..=4 {
+      var changed = copy records
+      redraw(secret, edit changed, owner: 1 + reader % 4, rng: edit rng)
+      if changed == records or witnessed(reader, changed) != witnessed(reader, records) { continue }
+      expect (seed, note_to(reader, changed)) == (seed, note_to(reader, records))
+      compared += 1
+    }
+  }
+
+  expect compared >= sales_per_test
 }
