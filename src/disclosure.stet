@@ -46,10 +46,22 @@ pub fn disappointed(played: [PlayedLot]) -> List<Paddle> {
 }
 
 pub fn account_for(paddle: Paddle, records: Sale, played: [PlayedLot]) -> Account {
+  require played.size == records.lots.size
+
   claim records.bidders.get(paddle) is some(bidder) and result.name == bidder.name
+  claim result.house == records.house
+    and result.sale_title == records.title
+    and result.currency == records.currency
+
+  // It has each lot that they lost or bought, in order, with the facts as they were.
+  claim are_losses(result.losses, paddle, records.lots, played, played.size)
+  claim are_purchases(result.purchases, paddle, records.lots, played, played.size)
 
   var losses = List<Loss>(), purchases = List<Purchase>()
   for at, lot in records.lots {
+    invariant are_losses(losses, paddle, records.lots, played, at)
+    invariant are_purchases(purchases, paddle, records.lots, played, at)
+
     if played[at].outcome.winner is some(bid) and bid.paddle == paddle {
       purchases.push(Purchase { number: lot.number, title: lot.title, price: bid.amount })
     } else if lot.has_bid_from(paddle) {
@@ -74,6 +86,7 @@ fn loss_for(paddle: Paddle, lot: Lot, played: PlayedLot) -> Loss {
   }
 
   claim result.hammer?.price == played.outcome.winner?.amount
+  claim is_true_loss(result, paddle, lot, played)
 
   auction = played.auction
   Loss {
@@ -96,5 +109,77 @@ fn offer_by(paddle: Paddle, step: Step) -> Offer? {
     channel: step.bid.channel,
     stood_at: step.before?.amount,
     refusal: if step.move is :refused(reason) { reason } else { none },
+  }
+}
+
+// The rules, as the claims above use them.
+
+pub spec fn live_steps(paddle: Paddle, steps: [Step]) -> [Step] {
+  steps.filter(step => step.bid.paddle == paddle and step.bid.channel is not :written)
+}
+
+pub spec fn is_true_offer(offer: Offer, step: Step) -> Bool {
+  offer.amount == step.bid.amount
+    and offer.channel == step.bid.channel
+    and offer.stood_at == step.before?.amount
+    and if offer.refusal is some(reason) { step.move == :refused(reason) } else { step.is_taken() }
+}
+
+pub spec fn is_true_loss(loss: Loss, paddle: Paddle, lot: Lot, played: PlayedLot) -> Bool {
+  own_steps = live_steps(paddle, played.outcome.steps)
+  loss.number == lot.number
+    and loss.title == lot.title
+    and loss.opening == lot.opening
+    and loss.hammer?.price == played.outcome.winner?.amount
+    and loss.hammer?.channel == played.outcome.winner?.channel
+    and (if loss.hammer is some(hammer) {
+      hammer.next == played.auction.terms.asking(hammer.price)
+    })
+    and loss.maximum == played.auction.book.first_where(order => order.paddle == paddle)?.maximum
+    and loss.budget_left == played.auction.budget_left(paddle)
+    and loss.offers.size == own_steps.size
+    and every at, offer in loss.offers { is_true_offer(offer, own_steps[at]) }
+}
+
+// Which of the first `count` lots this bidder bid on and didn't get.
+pub spec fn lots_lost(paddle: Paddle, lots: [Lot], played: [PlayedLot], count: Int) -> [Int] {
+  range_list(0, count).filter(
+    at => lots.get(at) is some(lot)
+      and lot.has_bid_from(paddle)
+      and played.get(at)?.outcome.winner?.paddle != paddle
+  )
+}
+
+pub spec fn lots_bought(paddle: Paddle, played: [PlayedLot], count: Int) -> [Int] {
+  range_list(0, count).filter(at => played.get(at)?.outcome.winner?.paddle == paddle)
+}
+
+pub spec fn are_losses(
+  losses: [Loss],
+  paddle: Paddle,
+  lots: [Lot],
+  played: [PlayedLot],
+  count: Int,
+) -> Bool {
+  lost = lots_lost(paddle, lots, played, count)
+  losses.size == lost.size and every nth, at in lost {
+    0 <= at < min(lots.size, played.size)
+      and is_true_loss(losses[nth], paddle, lots[at], played[at])
+  }
+}
+
+pub spec fn are_purchases(
+  purchases: [Purchase],
+  paddle: Paddle,
+  lots: [Lot],
+  played: [PlayedLot],
+  count: Int,
+) -> Bool {
+  bought = lots_bought(paddle, played, count)
+  purchases.size == bought.size and every nth, at in bought {
+    0 <= at < min(lots.size, played.size)
+      and purchases[nth].number == lots[at].number
+      and purchases[nth].title == lots[at].title
+      and purchases[nth].price == played[at].outcome.winner?.amount
   }
 }
