@@ -125,8 +125,12 @@ pub spec fn is_true_offer(offer: Offer, step: Step) -> Bool {
     and if offer.refusal is some(reason) { step.move == :refused(reason) } else { step.is_taken() }
 }
 
+pub spec fn are_offers(offers: [Offer], paddle: Paddle, steps: [Step]) -> Bool {
+  own = live_steps(paddle, steps)
+  offers.size == own.size and every at, offer in offers { is_true_offer(offer, own[at]) }
+}
+
 pub spec fn is_true_loss(loss: Loss, paddle: Paddle, lot: Lot, played: PlayedLot) -> Bool {
-  own_steps = live_steps(paddle, played.outcome.steps)
   loss.number == lot.number
     and loss.title == lot.title
     and loss.opening == lot.opening
@@ -137,8 +141,7 @@ pub spec fn is_true_loss(loss: Loss, paddle: Paddle, lot: Lot, played: PlayedLot
     })
     and loss.maximum == played.auction.book.first_where(order => order.paddle == paddle)?.maximum
     and loss.budget_left == played.auction.budget_left(paddle)
-    and loss.offers.size == own_steps.size
-    and every at, offer in loss.offers { is_true_offer(offer, own_steps[at]) }
+    and are_offers(loss.offers, paddle, played.outcome.steps)
 }
 
 // Which of the first `count` lots this bidder bid on and didn't get.

@@ -1,0 +1,99 @@
+// Why two sales that look the same to a bidder give them the same Account, part by part.
+part of secrecy
+
+proof fn same_purchases(
+  reader: Paddle,
+  a: Sale,
+  b: Sale,
+  in_a: [PlayedLot],
+  in_b: [PlayedLot],
+  of_a: [Purchase],
+  of_b: [Purchase],
+) {
+  require has_same_catalogue(a, b), witnesses_same(reader, in_a, in_b)
+  require disclosure.are_purchases(of_a, reader, a.lots, in_a, in_a.size)
+  require disclosure.are_purchases(of_b, reader, b.lots, in_b, in_b.size)
+
+  claim of_a == of_b
+
+  prove lots_bought(reader, in_a, in_a.size) == lots_bought(reader, in_b, in_b.size)
+  prove every nth in 0..of_a.size { of_a[nth] == of_b[nth] }
+}
+
+proof fn same_losses(
+  reader: Paddle,
+  a: Sale,
+  b: Sale,
+  in_a: [PlayedLot],
+  in_b: [PlayedLot],
+  of_a: [Loss],
+  of_b: [Loss],
+) {
+  require is_replay(in_a, a), is_replay(in_b, b)
+  require has_same_catalogue(a, b),
+    has_same_affairs(reader, a, b),
+    witnesses_same(reader, in_a, in_b)
+  require disclosure.are_losses(of_a, reader, a.lots, in_a, in_a.size)
+  require disclosure.are_losses(of_b, reader, b.lots, in_b, in_b.size)
+
+  claim of_a == of_b
+
+  lost = lots_lost(reader, a.lots, in_a, in_a.size)
+  same_lots_lost(reader, a, b, in_a, in_b, in_a.size)
+  prove every nth, at in lost { of_a[nth] == of_b[nth] } by {
+    prove a.lots[at].has_bid_from(reader)
+    own_limits(reader, in_a[at].auction, a, a.lots[at], in_a[..at])
+    own_limits(reader, in_b[at].auction, b, b.lots[at], in_b[..at])
+    same_bill(reader, in_a, in_b, at)
+    prove of_a[nth].budget_left == of_b[nth].budget_left
+    prove of_a[nth].maximum == of_b[nth].maximum
+    prove of_a[nth].hammer == of_b[nth].hammer
+    same_offers(reader, in_a[at].outcome, in_b[at].outcome, of_a[nth].offers, of_b[nth].offers)
+  }
+}
+
+proof fn own_limits(
+  reader: Paddle,
+  auction: Auction,
+  records: Sale,
+  lot: Lot,
+  earlier: [PlayedLot],
+) {
+  require replay.is_prepared(auction, records, lot, earlier), lot.has_bid_from(reader)
+
+  claim replay.is_left(auction.budget_left(reader), records, reader, earlier)
+  claim auction.book.first_where(order => order.paddle == reader)?.maximum
+    == lot.written.bids.first_where(bid => bid.paddle == reader)?.maximum
+}
+
+proof fn same_lots_lost(
+  reader: Paddle,
+  a: Sale,
+  b: Sale,
+  in_a: [PlayedLot],
+  in_b: [PlayedLot],
+  count: Int,
+) {
+  require has_same_affairs(reader, a, b), witnesses_same(reader, in_a, in_b)
+
+  claim lots_lost(reader, a.lots, in_a, count) == lots_lost(reader, b.lots, in_b, count)
+
+  if count > 0 { same_lots_lost(reader, a, b, in_a, in_b, count - 1) }
+}
+
+proof fn same_bill(reader: Paddle, a: [PlayedLot], b: [PlayedLot], count: Int) {
+  require witnesses_same(reader, a, b), 0 <= count <= a.size
+
+  claim replay.bill(reader, a[..count]) == replay.bill(reader, b[..count])
+
+  if count > 0 { same_bill(reader, a, b, count - 1) }
+}
+
+proof fn same_offers(reader: Paddle, a: Outcome, b: Outcome, of_a: [Offer], of_b: [Offer]) {
+  require looks_same(reader, a, b)
+  require disclosure.are_offers(of_a, reader, a.steps), disclosure.are_offers(of_b, reader, b.steps)
+
+  claim of_a == of_b
+
+  prove every at in 0..of_a.size { of_a[at] == of_b[at] }
+}
