@@ -1,4 +1,6 @@
 // The bidding on one lot, from its opening price to the hammer.
+part proofs/same_bidding
+
 import ./prices { Amount, Terms }
 
 // The number that stands for one person throughout a sale.
@@ -123,6 +125,7 @@ fn Auction.live_step(self, call: Call, standing: Bid?) -> Step {
 pub fn Auction.run(self) -> Outcome {
   claim terminates
   claim @is_fair_outcome(result)
+  claim @is_whole_run(result.steps)
 
   // A seller isn't left with a lot that an absent client would have paid enough for.
   claim every at in 0..@book.size {
@@ -169,6 +172,7 @@ pub fn Auction.run(self) -> Outcome {
     }
 
     invariant if standing is some(bid) and bid.channel is :written { @is_forced_price(bid, steps) }
+    invariant every at, step in steps { @next_step(steps[..at]) == step }
     invariant is_unbroken(steps) and standing == standing_after(steps)
     invariant if standing is some(bid) { @is_allowed(bid) }
     invariant if standing is some(bid) {
@@ -359,4 +363,51 @@ pub spec fn Auction.is_fair_outcome(self, outcome: Outcome) -> Bool {
     and @is_settled(last)
     and outcome.winner == (if is_sold { last } else { none })
     and if outcome.winner is some(winner) { @is_allowed(winner) }
+}
+
+// What `run` does after these steps.
+pub spec fn Auction.next_step(self, done: [Step]) -> Step? {
+  opaque
+  standing = standing_after(done)
+  if @house_step(standing) is some(step) { return step }
+  @live_step(try @calls.get(done.count(step => step.bid.channel is not :written)), standing)
+}
+
+// Each step is the one that `run` would choose, so there's only one such list.
+pub spec fn Auction.is_whole_run(self, steps: [Step]) -> Bool {
+  @next_step(steps) is none and every at, step in steps { @next_step(steps[..at]) == step }
+}
+
+// `other` has the same prices and bids, apart from how much of each limit `outcome` left unspent.
+// The winner's may be anything that covers the price. Anyone else's may be anything that gives the
+// same yes or no to each price that came up.
+pub spec fn Auction.differs_only_in_unspent(self, other: Auction, outcome: Outcome) -> Bool {
+  @terms == other.terms
+    and @book.size == other.book.size
+    and @calls.size == other.calls.size
+    and (every at, call in @calls {
+      twin = other.calls[at]
+      call == Call { ..twin, budget_left: call.budget_left }
+        and call.is_affordable() == twin.is_affordable()
+    })
+    and every at, order in @book {
+      twin = other.book[at]
+      is_untested = @answer_alike(order, twin, standing_after(outcome.steps))
+        and every step in outcome.steps { @answer_alike(order, twin, step.before) }
+      order.paddle == twin.paddle and (both_cover(outcome.winner, order, twin) or is_untested)
+    }
+}
+
+pub spec fn both_cover(winner: Bid?, order: Order, twin: Order) -> Bool {
+  winner is some(bid)
+    and bid.paddle == order.paddle
+    and order.allows(bid.amount)
+    and twin.allows(bid.amount)
+}
+
+pub spec fn Auction.answer_alike(self, order: Order, twin: Order, standing: Bid?) -> Bool {
+  (asking, reserve) = (@terms.asking(standing?.amount), @terms.reserve)
+  order.allows(asking) == twin.allows(asking)
+    and (if reserve is some(price) { order.allows(price) == twin.allows(price) })
+    and if standing is some(bid) { order.allows(bid.amount) == twin.allows(bid.amount) }
 }

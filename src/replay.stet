@@ -9,6 +9,7 @@ pub fn play(sale: Sale) -> List<PlayedLot> {
   claim terminates
   claim result.size == sale.lots.size
   claim every lot in result { lot.auction.is_fair_outcome(lot.outcome) }
+  claim every lot in result { lot.auction.is_whole_run(lot.outcome.steps) }
   claim every at, lot in result { is_prepared(lot.auction, sale, sale.lots[at], result[..at]) }
 
   // Nobody's bill is more than their budget.
@@ -27,6 +28,7 @@ pub fn play(sale: Sale) -> List<PlayedLot> {
   for done, lot in sale.lots {
     invariant played.size == done
     invariant every each in played { each.auction.is_fair_outcome(each.outcome) }
+    invariant every each in played { each.auction.is_whole_run(each.outcome.steps) }
     invariant every at, each in played {
       is_prepared(each.auction, sale, sale.lots[at], played[..at])
     }

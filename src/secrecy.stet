@@ -28,6 +28,35 @@ pub proof fn note_tells_nothing_new(reader: Paddle, a: Sale, b: Sale) {
   }
 }
 
+// Nor does what they witnessed give away an unspent maximum or budget, such as through the price.
+pub proof fn note_hides_unspent_limits(reader: Paddle, a: Sale, b: Sale) {
+  require has_same_catalogue(a, b), has_same_affairs(reader, a, b)
+  require differ_only_in_unspent(play(a), play(b))
+
+  claim if account_for(reader, a, play(a)) returns of_a
+      and account_for(reader, b, play(b)) returns of_b {
+    of_a == of_b and note.draft(of_a) == note.draft(of_b) and note.letter(of_a) == note.letter(of_b)
+  }
+
+  (in_a, in_b) = (play(a), play(b))
+  prove every at, lot in in_a { lot.outcome == in_b[at].outcome } by {
+    bidding.unspent_limits_change_no_step(
+      lot.auction,
+      in_b[at].auction,
+      lot.outcome,
+      in_b[at].outcome,
+    )
+  }
+
+  note_tells_nothing_new(reader, a, b)
+}
+
+pub spec fn differ_only_in_unspent(a: [PlayedLot], b: [PlayedLot]) -> Bool {
+  a.size == b.size and every at, lot in a {
+    lot.auction.differs_only_in_unspent(b[at].auction, lot.outcome)
+  }
+}
+
 pub spec fn witnesses_same(reader: Paddle, a: [PlayedLot], b: [PlayedLot]) -> Bool {
   a.size == b.size and every at, lot in a { looks_same(reader, lot.outcome, b[at].outcome) }
 }

@@ -7,6 +7,7 @@ import ./random_sales { random_sale, sales_per_test }
 import ./replay
 import ./sale { Sale }
 import ./samples
+import ./prices
 
 fn note_to(paddle: Paddle, records: Sale) -> Text {
   note.draft(disclosure.account_for(paddle, records, replay.play(records)))
@@ -100,4 +101,24 @@ test "a note tells no more of a reserve, a budget or a maximum than its reader w
   }
 
   expect compared >= sales_per_test
+}
+
+// Ann loses each of these lots, and `secret` is Bo's maximum or budget.
+fn sale_with_unspent(secret: prices.Amount, way: Int) -> Sale {
+  match way {
+    0 => samples.sale_of([samples.lot([(2, secret), (1, 800)])])
+    1 => samples.sale_of([samples.lot([(1, 700), (2, secret)])])
+    2 => samples.sale_of([samples.lot([(2, secret)], [(1, 550), (3, 9000)])])
+    3 => samples.sale_of([samples.lot([(2, secret), (1, 700), (3, 900)])], [(2, 600)])
+    else => samples.sale_of([samples.lot([(2, 9000), (1, 800)])], [(2, secret)])
+  }
+}
+
+// The proof would say little if few sales met its conditions.
+test "the proof covers a limit that won, was jumped over or was held back" {
+  way = each(0..5)
+  (a, b) = (sale_with_unspent(800, way), sale_with_unspent(7777, way))
+  claim has_same_catalogue(a, b) and has_same_affairs(1, a, b)
+  claim differ_only_in_unspent(play(a), play(b))
+  expect note_to(1, a) == note_to(1, b)
 }
