@@ -23,6 +23,9 @@ pub type App {
   pub readonly shown: Size = 0,
   pub order_at: Size = 0,
 }
+  // The proofs about notes are for the replay of these very records.
+  claim @played == replay.play(@records)
+  claim @recipients == disclosure.disappointed(@played)
 
 pub fn App.new(take records: Sale) -> App {
   require not records.lots.is_empty()

@@ -35,6 +35,8 @@ pub data Account {
 
 // Those who bid on this lot and didn't get it. Someone who bid more than once is repeated.
 pub fn losers(played: PlayedLot) -> List<Paddle> {
+  claim every paddle: Paddle { result.has(paddle) == has_lost(paddle, played) }
+
   bidders =
     played.auction.book.map(order => order.paddle) + played.auction.calls.map(call => call.paddle)
   bidders.filter(paddle => played.outcome.winner?.paddle != paddle)
@@ -42,6 +44,10 @@ pub fn losers(played: PlayedLot) -> List<Paddle> {
 
 // Everyone who lost a lot, by paddle number.
 pub fn disappointed(played: [PlayedLot]) -> List<Paddle> {
+  claim every paddle: Paddle {
+    result.has(paddle) == any lot in played { has_lost(paddle, lot) }
+  }
+
   Set.of(played.flat_map(lot => losers(lot))).keys().sorted()
 }
 
@@ -113,6 +119,12 @@ fn offer_by(paddle: Paddle, step: Step) -> Offer? {
 }
 
 // The rules, as the claims above use them.
+
+pub spec fn has_lost(paddle: Paddle, played: PlayedLot) -> Bool {
+  did_bid = (any order in played.auction.book { order.paddle == paddle })
+    or any call in played.auction.calls { call.paddle == paddle }
+  did_bid and played.outcome.winner?.paddle != paddle
+}
 
 pub spec fn live_steps(paddle: Paddle, steps: [Step]) -> [Step] {
   steps.filter(step => step.bid.paddle == paddle and step.bid.channel is not :written)

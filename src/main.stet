@@ -8,8 +8,12 @@ import system
 import terminal
 import extra/term_ui as ui
 import ./app { App }
+import ./outbox
 import ./sheets
 import ./view
+
+// Nothing is written but the notes, so the claims in outbox cover all that reaches the disk.
+claim never uses files except [io.read_text, outbox.save_notes]
 
 // Replays the bids of the sale whose CSV files are in FOLDER.
 data Options { folder: cli.File }

@@ -18,6 +18,10 @@ pub data Lot {
 }
 
 pub fn Lot.has_bid_from(self, paddle: Paddle) -> Bool {
+  claim result
+    == ((any bid in @written.bids { bid.paddle == paddle })
+      or any bid in @live { bid.paddle == paddle })
+
   @written.has_bid_from(paddle) or @live.any(bid => bid.paddle == paddle)
 }
 
