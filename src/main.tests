@@ -57,3 +57,8 @@ test "a mistake is reported with its file and line" {
   Fs.files["sale/live.csv"] = copy "lot,paddle,amount,via\n1,99,900,room".bytes
   expect main() == 1 and Log.lines == ["lotwon: live.csv, line 2: paddle 99 isn't in bidders.csv"]
 }
+
+test "a wrong command line exits with 2" {
+  Env.arguments = []
+  expect main() == 2
+}

@@ -82,3 +82,9 @@ test "every refused offer that reached the price is explained" {
     and text.contains("offer of £900")
     and not text.contains("£300")
 }
+
+test "a price that's also the reserve reads like any other price" {
+  at_reserve = told(lot([(2, 2000), (1, 600)], reserve: 850))
+  expect at_reserve == "It sold for £850. That is above your written maximum of £600."
+  expect at_reserve == told(lot([(1, 600)], [(2, 850)]))
+}

@@ -27,3 +27,14 @@ test "two clerks who save at once get a folder each" {
   names = tasks.map([1, 2], _ => save_notes("sale", two_losers()))
   expect names.sorted() == ["notes-1", "notes-2"]
 }
+
+test "a save that fails leaves the whole notes that it wrote, and the next uses a new folder" {
+  io.make_folders("sale")
+  first = note.letter(two_losers().account_for(2))
+  Fs.free_bytes = first.size + 10
+  expect save_notes("sale", two_losers()) fails io.Error { reason: :full, .. }
+  Fs.free_bytes = 1_000_000
+  expect save_notes("sale", two_losers()) == "notes-2"
+  expect io.list_names("sale/notes-1") == ["paddle-2.txt"]
+  expect io.read_text("sale/notes-1/paddle-2.txt") == first
+}
