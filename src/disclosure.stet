@@ -65,8 +65,9 @@ pub fn account_for(paddle: Paddle, records: Sale, played: [PlayedLot]) -> Accoun
 
   var losses = List<Loss>(), purchases = List<Purchase>()
   for at, lot in records.lots {
+    // Both lists are complete for the lots so far.
     invariant are_losses(losses, paddle, records.lots, played, at)
-    invariant are_purchases(purchases, paddle, records.lots, played, at)
+      and are_purchases(purchases, paddle, records.lots, played, at)
 
     if played[at].outcome.winner is some(bid) and bid.paddle == paddle {
       purchases.push(Purchase { number: lot.number, title: lot.title, price: bid.amount })

@@ -24,7 +24,6 @@ pub proof fn note_tells_nothing_new(reader: Paddle, a: Sale, b: Sale) {
   if account_for(reader, a, in_a) returns of_a and account_for(reader, b, in_b) returns of_b {
     same_losses(reader, a, b, in_a, in_b, of_a.losses, of_b.losses)
     same_purchases(reader, a, b, in_a, in_b, of_a.purchases, of_b.purchases)
-    prove of_a == of_b
   }
 }
 

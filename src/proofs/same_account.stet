@@ -16,8 +16,15 @@ proof fn same_purchases(
 
   claim of_a == of_b
 
-  prove lots_bought(reader, in_a, in_a.size) == lots_bought(reader, in_b, in_b.size)
-  prove every nth in 0..of_a.size { of_a[nth] == of_b[nth] }
+  same_lots_bought(reader, in_a, in_b, in_a.size)
+}
+
+proof fn same_lots_bought(reader: Paddle, a: [PlayedLot], b: [PlayedLot], count: Int) {
+  require witnesses_same(reader, a, b)
+
+  claim lots_bought(reader, a, count) == lots_bought(reader, b, count)
+
+  if count > 0 { same_lots_bought(reader, a, b, count - 1) }
 }
 
 proof fn same_losses(
@@ -41,12 +48,9 @@ proof fn same_losses(
   lost = lots_lost(reader, a.lots, in_a, in_a.size)
   same_lots_lost(reader, a, b, in_a, in_b, in_a.size)
   prove every nth, at in lost { of_a[nth] == of_b[nth] } by {
-    prove a.lots[at].has_bid_from(reader)
     own_limits(reader, in_a[at].auction, a, a.lots[at], in_a[..at])
     own_limits(reader, in_b[at].auction, b, b.lots[at], in_b[..at])
     same_bill(reader, in_a, in_b, at)
-    prove of_a[nth].budget_left == of_b[nth].budget_left
-    prove of_a[nth].maximum == of_b[nth].maximum
     prove of_a[nth].hammer == of_b[nth].hammer
     same_offers(reader, in_a[at].outcome, in_b[at].outcome, of_a[nth].offers, of_b[nth].offers)
   }
@@ -94,6 +98,4 @@ proof fn same_offers(reader: Paddle, a: Outcome, b: Outcome, of_a: [Offer], of_b
   require disclosure.are_offers(of_a, reader, a.steps), disclosure.are_offers(of_b, reader, b.steps)
 
   claim of_a == of_b
-
-  prove every at in 0..of_a.size { of_a[at] == of_b[at] }
 }

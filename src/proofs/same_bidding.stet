@@ -11,10 +11,6 @@ pub proof fn unspent_limits_change_no_step(a: Auction, b: Auction, of_a: Outcome
   count = min(of_a.steps.size, of_b.steps.size)
   same_first_steps(a, b, of_a, of_b.steps, count)
   same_turn(a, b, of_a, count)
-  what_comes_next(a, of_a.steps, count)
-  what_comes_next(b, of_b.steps, count)
-  prove of_a.steps.size == of_b.steps.size
-  prove of_a.steps == of_b.steps
 }
 
 proof fn same_first_steps(a: Auction, b: Auction, of_a: Outcome, steps: [Step], count: Int) {
@@ -27,16 +23,7 @@ proof fn same_first_steps(a: Auction, b: Auction, of_a: Outcome, steps: [Step], 
   if count > 0 {
     same_first_steps(a, b, of_a, steps, count - 1)
     same_turn(a, b, of_a, count - 1)
-    what_comes_next(a, of_a.steps, count - 1)
-    what_comes_next(b, steps, count - 1)
-    prove of_a.steps[count - 1] == steps[count - 1]
   }
-}
-
-proof fn what_comes_next(auction: Auction, steps: [Step], count: Int) {
-  require auction.is_whole_run(steps), 0 <= count <= steps.size
-
-  claim auction.next_step(steps[..count]) == steps.get(count)
 }
 
 proof fn same_turn(a: Auction, b: Auction, of_a: Outcome, count: Int) {
@@ -46,13 +33,8 @@ proof fn same_turn(a: Auction, b: Auction, of_a: Outcome, count: Int) {
   claim a.next_step(of_a.steps[..count]) == b.next_step(of_a.steps[..count])
 
   standing = standing_after(of_a.steps[..count])
-  prove standing
-    == if count < of_a.steps.size { of_a.steps[count].before } else { standing_after(of_a.steps) }
   if of_a.winner is some(winner) { leads_to_winner(a, of_a, winner, count) }
   same_house_step(a, b, standing, of_a.winner)
-  prove every at, call in a.calls {
-    a.live_step(call, standing) == b.live_step(b.calls[at], standing)
-  }
 }
 
 // Either the winner pays at least the next asking price, or the price has stopped rising.
@@ -73,8 +55,6 @@ proof fn leads_to_winner(auction: Auction, outcome: Outcome, winner: Bid, count:
 
   if outcome.steps.get(count) is some(step) {
     leads_to_winner(auction, outcome, winner, count + 1)
-    prove standing_after(outcome.steps[..count]) == step.before
-    prove standing_after(outcome.steps[..count + 1]) == step.after()
     prove if step.bid.channel is not :written {
       any call in auction.calls { auction.is_answer(step, call) }
     }
