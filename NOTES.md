@@ -15,6 +15,9 @@
   to, and the lot could otherwise go unsold. Any other bid on top of one's own is refused.
 - **What if a lot's title names a person?** The catalogue is public, so notes quote titles as they
   are. Blanking a name only when it's a bidder's would give that bidder away.
+- **May a note quote a price that's also the reserve?** The house goes straight to a reserve, so a
+  lot often sells for just that. Here a note quotes it like any price that the room heard, and
+  never says that it was the reserve.
 
 ## Rules that must always hold
 1. The house never bids more for me than my written maximum.
@@ -24,6 +27,8 @@
 5. My lot is never sold below its reserve.
 6. Nobody else's note gives away my name or my unspent maximum.
 7. My note gives the true reason that I lost, for every lot that I lost.
+8. The house never bids more for me than the asking price, except to go to the reserve.
+9. My live bid is taken if I can afford it, it meets the asking price and I don't already lead.
 
 ## Other rules
 - Lots are sold in the order listed. A budget counts hammer prices, with no premium or tax.
@@ -39,7 +44,7 @@
 - Amounts run from 1 to 10^18.
 - Anyone who bid on a lot and didn't get it has a note, even if it went unsold or their bid was
   refused. One note covers all of their lost lots, and lists what they bought.
-- A note never states a reserve or anyone else's budget.
+- A note never says what a reserve or anyone else's budget was.
 - A save that fails says so, and leaves the notes that it had written. The next one uses a new folder.
 - The program exits with 1 if the sale can't be read or there's no terminal, with 2 for a wrong
   command line, and with 130 after Ctrl-C.

@@ -45,20 +45,51 @@ NOTES.md has the saleroom's rules. A sale of 10,000 lots and 300,000 bids opens 
 Every price step is kept in memory, which takes about 50 MB for each million.
 
 ## What's proved
-For every replay that finishes:
+The proofs start from the sale as it was loaded. They show that its replay ends, but don't rule out
+a panic or running out of memory on the way.
+
+**Limits**
 - The house never bids past a client's maximum.
 - No bid is taken that's over its bidder's remaining budget, and nobody's purchases add up to more
   than their budget.
 - The house never bids on top of a client's own bid. A live bidder can do so only to come up to
   the reserve.
-- A written bid never wins at a price that one ahead of it in the book could pay. Putting the book
-  in order of arrival is only tested.
-- No lot sells below its reserve. None goes unsold if a written bid could pay both the reserve and
-  the opening price.
+
+**Who wins, and for how much**
+- A written bid never wins at a price that one received earlier could pay. Of two with the same
+  time, the one that was entered first counts as earlier.
+- The house bids exactly the asking price, as NOTES.md defines it, for the earliest client who can
+  pay it and doesn't lead. It bids more only to go to the reserve, and less only to take over from
+  a later written bid at the same price.
+- A written bid that wins pays the opening price, the reserve, a price that another written bid was
+  good for, or at most one step over a live bid or an earlier written one.
+- Every live bid is heard once, in order, when the house has nothing to add. It's taken unless it's
+  over budget, below the asking price or on top of the bidder's own, and the reason that's recorded
+  for a refusal is true.
+- No lot sells below its reserve, or for less than a bid that was taken. None goes unsold if a
+  written or live bid covered both the reserve and the opening price, within its budget.
+
+**Notes**
+- A note depends only on the catalogue and increments, its reader's own name, bids and budget, how
+  their live bids were answered and at what price, and how their lots ended: the hammer price,
+  whether it was theirs, and whether it came in writing, from the room or by telephone. While those
+  stay the same, no reserve and nobody else's name, maximum or budget changes a letter of it.
+- An unspent maximum or budget doesn't show through those facts either. The winner's could be
+  anything that covers the price, and a loser's anything that gives the same yes or no to the
+  reserve and to each price that was asked or bid. Every step, and everyone else's note, would be
+  the same.
+- Everyone who lost a lot has a note, and nobody else does. It's written from a true and complete
+  list of the lots that they lost and bought.
+- A save that succeeds has written each of those notes, and the program writes no other file.
+
+Prices that were called in the saleroom aren't secret. One may be the same figure as the reserve, or
+as a maximum that was bid in full. Titles are quoted as they are, even if they name someone.
 
 ## What's only tested
-- That a note gives away no other bidder's name or unspent maximum. In 2,000 random sales, it stays
-  the same when those are changed.
-- That a note covers every lost lot and gives a true reason, in the same sales.
-- That the winner pays no more than needed, which is compared with a plain model for written bids.
-- The increments, which live bids are taken, reading the files, the screen and saving the notes.
+- The wording of the notes. In 2,000 random sales, every sentence about a lost lot is checked
+  against the records, and none of its reasons may be missing. The sales vary in openings,
+  increments, reserves, budgets, times received, and room and telephone bids.
+- That a written bid pays the very least that would win, which is compared with a plain model.
+- Reading the files. That includes the times received, entering written bids in the order of their
+  rows, and refusing increments that aren't in rising order.
+- The screen and its commentary, the names of the saved files, and what a failed save leaves.
