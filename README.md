@@ -71,13 +71,13 @@ a panic or running out of memory on the way.
 
 **Notes**
 - A note depends only on the catalogue and increments, its reader's own name, bids and budget, how
-  their live bids were answered and at what price, and how their lots ended: the hammer price,
+  their live bids were answered and at what price, and how each lot ended: the hammer price,
   whether it was theirs, and whether it came in writing, from the room or by telephone. While those
   stay the same, no reserve and nobody else's name, maximum or budget changes a letter of it.
 - An unspent maximum or budget doesn't show through those facts either. The winner's could be
   anything that covers the price, and a loser's anything that gives the same yes or no to the
   reserve and to each price that was asked or bid. Every step, and everyone else's note, would be
-  the same.
+  the same. For a budget, that has to hold on each lot that its owner bid on.
 - Everyone who lost a lot has a note, and nobody else does. It's written from a true and complete
   list of the lots that they lost and bought.
 - A save that succeeds has written each of those notes, and the program writes no other file.
