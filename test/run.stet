@@ -88,7 +88,23 @@ fn replay_a_huge_sale() {
   drive([("/10000\r\r", "Sold to Client 0 for £1,000,000,000."), ("s", "Saved 100 notes")])
 }
 
+// Two clients have each left `maximum` on lot 3, as a way of saying "at any price".
+fn refuse_an_endless_lot(maximum: Int) {
+  copy_sample()
+  rows = [11, 12].map(paddle => "3,{paddle},{maximum},2026-12-01 09:15\n").join("")
+  io.save("sale/written.csv", "lot,paddle,maximum,received\n{rows}")
+  program = settings.program("PROGRAM") else panic("PROGRAM isn't set")
+  ended = exec.run("{program} sale", timeout: patience)
+  complaint = ended.error.utf8_lossy()
+  expected = "lotwon: by lot 3 the bidding takes more than 10,000,000 steps, which is too many to "
+    + "replay. Check the maximums in written.csv, and the steps in increments.csv\n"
+  if not ended.status is :exited(1) or complaint != expected {
+    panic("it wasn't refused for its steps: {complaint}")
+  }
+}
+
 fn main() {
   answer_the_absent_bidder()
   replay_a_huge_sale()
+  refuse_an_endless_lot(9_999_999_999)
 }
