@@ -3,6 +3,10 @@ import ./bidding { Auction, Bid, Call, Order, Outcome, Paddle }
 import ./prices { Terms }
 import ./sale { Lot, Sale }
 
+// Every step of a sale is kept in memory, and this many take up to 500 MB. No saleroom could call
+// them all, so a sale that needs more has a mistake in its records.
+pub const max_steps = 10_000_000
+
 pub data PlayedLot { auction: Auction, outcome: Outcome }
 
 pub fn play(sale: Sale) -> List<PlayedLot> {
@@ -11,6 +15,9 @@ pub fn play(sale: Sale) -> List<PlayedLot> {
   claim every lot in result { lot.auction.is_fair_outcome(lot.outcome) }
   claim every lot in result { lot.auction.is_whole_run(lot.outcome.steps) }
   claim every at, lot in result { is_prepared(lot.auction, sale, sale.lots[at], result[..at]) }
+
+  // No records can make the replay fill the memory.
+  claim step_count(result) <= max_steps
 
   // Nobody's bill is more than their budget.
   claim every paddle: Paddle {
@@ -73,6 +80,8 @@ fn prepare(sale: Sale, lot: Lot, spent: Map<Paddle, Int>) -> Auction {
 }
 
 // The rules, as the claims above use them.
+
+pub spec fn step_count(lots: [PlayedLot]) -> Int { lots.sum(lot => lot.outcome.steps.size) }
 
 pub spec fn bill(paddle: Paddle, lots: [PlayedLot]) -> Int {
   lots.sum(lot => if lot.outcome.winner is some(bid) and bid.paddle == paddle {
