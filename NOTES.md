@@ -46,5 +46,5 @@
   refused. One note covers all of their lost lots, and lists what they bought.
 - A note never says what a reserve or anyone else's budget was.
 - A save that fails says so, and leaves the notes that it had written. The next one uses a new folder.
-- The program exits with 1 if the sale can't be read or there's no terminal, with 2 for a wrong
-  command line, and with 130 after Ctrl-C.
+- The program exits with 1 if the sale can't be read, has too many steps or there's no terminal,
+  with 2 for a wrong command line, and with 130 after Ctrl-C.

@@ -42,11 +42,12 @@ numbers in plain digits. A mistake is reported with its file and line.
 | live.csv | lot, paddle, amount, via | In the order made, via `room` or `telephone` |
 
 NOTES.md has the saleroom's rules. A sale of 10,000 lots and 300,000 bids opens in under a second.
-Every price step is kept in memory, which takes about 50 MB for each million.
+Every price step is kept in memory, which takes up to 50 MB for each million. A sale of more than
+ten million steps is refused, with the number of the lot that took it past that.
 
 ## What's proved
-The proofs start from the sale as it was loaded. They show that its replay ends, but don't rule out
-a panic or running out of memory on the way.
+The proofs start from the sale as it was loaded. They show that its replay ends, and that one that's
+shown has at most ten million steps. They don't rule out a panic.
 
 **Limits**
 - The house never bids past a client's maximum.
@@ -90,6 +91,7 @@ as a maximum that was bid in full. Titles are quoted as they are, even if they n
   against the records, and none of its reasons may be missing. The sales vary in openings,
   increments, reserves, budgets, times received, and room and telephone bids.
 - That a written bid pays the very least that would win, which is compared with a plain model.
+- That a sale is refused as too long only if it is, and that the right lot is named.
 - Reading the files. That includes the times received, entering written bids in the order of their
   rows, and refusing increments that aren't in rising order.
 - The screen and its commentary, the names of the saved files, and what a failed save leaves.

@@ -24,7 +24,7 @@ pub type App {
   pub order_at: Size = 0,
 }
   // The proofs about notes are for the replay of these very records.
-  claim @played == replay.play(@records)
+  claim replay.play(@records) returns replayed and @played == replayed
   claim @recipients == disclosure.disappointed(@played)
 
 pub fn App.new(take records: Sale) -> App {

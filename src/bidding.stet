@@ -122,35 +122,48 @@ fn Auction.live_step(self, call: Call, standing: Bid?) -> Step {
   }
 }
 
-pub fn Auction.run(self) -> Outcome {
+// Returns none if the bidding takes more than `max_steps`.
+pub fn Auction.run(self, max_steps: Size) -> Outcome? {
   claim terminates
-  claim @is_fair_outcome(result)
-  claim @is_whole_run(result.steps)
+  claim if result is some(outcome) {
+    outcome.steps.size <= max_steps and @is_fair_outcome(outcome) and @is_whole_run(outcome.steps)
+  }
+
+  // It gives up only if there's still a step to come after that many.
+  claim if result is none {
+    any steps: List<Step> {
+      steps.size == max_steps and @is_start_of_run(steps) and @next_step(steps) is not none
+    }
+  }
 
   // A seller isn't left with a lot that an absent client would have paid enough for.
   claim every at in 0..@book.size {
-    if @could_buy(at) { result.winner is not none }
+    if result is some(outcome) and @could_buy(at) { outcome.winner is not none }
   }
 
   // Nor with one that a live bidder offered enough for, and could afford.
   claim every call in @calls {
-    if @would_buy(call) { result.winner is not none }
+    if result is some(outcome) and @would_buy(call) { outcome.winner is not none }
   }
 
   // No lot sells for less than a bid that was taken.
-  claim if result.winner is some(winner) {
-    every step in result.steps {
+  claim if result is some(outcome) and outcome.winner is some(winner) {
+    every step in outcome.steps {
       if step.is_taken() { step.bid.amount <= winner.amount }
     }
   }
 
   // An absent client is never overcharged.
-  claim if result.winner is some(winner) and winner.channel is :written {
-    @is_forced_price(winner, result.steps)
+  claim if result is some(outcome)
+      and outcome.winner is some(winner)
+      and winner.channel is :written {
+    @is_forced_price(winner, outcome.steps)
   }
 
   // No live bid goes unheard.
-  claim result.steps.count(step => step.bid.channel is not :written) == @calls.size
+  claim if result is some(outcome) {
+    outcome.steps.count(step => step.bid.channel is not :written) == @calls.size
+  }
 
   var steps = List<Step>(), standing: Bid? = none, calls_heard = 0
   loop {
@@ -172,7 +185,7 @@ pub fn Auction.run(self) -> Outcome {
     }
 
     invariant if standing is some(bid) and bid.channel is :written { @is_forced_price(bid, steps) }
-    invariant every at, step in steps { @next_step(steps[..at]) == step }
+    invariant steps.size <= max_steps and @is_start_of_run(steps)
     invariant is_unbroken(steps) and standing == standing_after(steps)
     invariant if standing is some(bid) { @is_allowed(bid) }
     invariant if standing is some(bid) {
@@ -198,6 +211,7 @@ pub fn Auction.run(self) -> Outcome {
       @live_step(call, standing)
     }
 
+    if steps.size == max_steps { return none }
     standing = step.after()
     steps.push(step)
   }
@@ -373,9 +387,14 @@ pub spec fn Auction.next_step(self, done: [Step]) -> Step? {
   @live_step(try @calls.get(done.count(step => step.bid.channel is not :written)), standing)
 }
 
-// Each step is the one that `run` would choose, so there's only one such list.
+// Each step is the one that `run` would choose.
+pub spec fn Auction.is_start_of_run(self, steps: [Step]) -> Bool {
+  every at, step in steps { @next_step(steps[..at]) == step }
+}
+
+// There's only one such list.
 pub spec fn Auction.is_whole_run(self, steps: [Step]) -> Bool {
-  @next_step(steps) is none and every at, step in steps { @next_step(steps[..at]) == step }
+  @next_step(steps) is none and @is_start_of_run(steps)
 }
 
 // `other` has the same prices and bids, apart from how much of each limit `outcome` left unspent.

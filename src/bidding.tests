@@ -6,13 +6,15 @@ fn auction(maximums: [Amount], reserve: Amount? = none) -> Auction {
   }
 }
 
+fn Auction.outcome(self) -> Outcome { @run(1000) else panic("these lots are short") }
+
 fn Auction.sold(self) -> (Int, Int)? {
-  winner = try @run().winner
+  winner = try @outcome().winner
   (winner.paddle, winner.amount)
 }
 
 fn Auction.story(self) -> Text {
-  @run().steps
+  @outcome().steps
     .map(step => {
       if step.move is :refused(reason) {
         "{reason.name}"

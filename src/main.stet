@@ -46,7 +46,10 @@ fn main() -> u8 {
     }
   }
 
-  var app = App.new(records)
+  var app = App.new(records) catch e {
+    return io.report(1, "lotwon: {system.unquoted_line(e.describe())}")
+  }
+
   ending = run_on_screen(edit app, folder) catch e {
     return io.report(1, "lotwon: can't use the terminal: {e}")
   }

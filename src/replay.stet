@@ -5,35 +5,54 @@ import ./sale { Lot, Sale }
 
 // Every step of a sale is kept in memory, and this many take up to 500 MB. No saleroom could call
 // them all, so a sale that needs more has a mistake in its records.
-pub const max_steps = 10_000_000
+pub const max_sale_steps = 10_000_000
 
 pub data PlayedLot { auction: Auction, outcome: Outcome }
 
-pub fn play(sale: Sale) -> List<PlayedLot> {
+// The sale passed its limit during the lot with this number.
+pub data TooManySteps { lot: Text, max_steps: Size }
+
+pub fn TooManySteps.describe(self) -> Text {
+  "by lot {@lot} the bidding takes more than {@max_steps.with_commas()} steps, which is too many to "
+    + "replay. Check the maximums in written.csv, and the steps in increments.csv"
+}
+
+pub fn play(sale: Sale, max_steps: Size = max_sale_steps) -> List<PlayedLot> {
   claim terminates
-  claim result.size == sale.lots.size
-  claim every lot in result { lot.auction.is_fair_outcome(lot.outcome) }
-  claim every lot in result { lot.auction.is_whole_run(lot.outcome.steps) }
-  claim every at, lot in result { is_prepared(lot.auction, sale, sale.lots[at], result[..at]) }
+  claim if succeeds { result.size == sale.lots.size }
+  claim if succeeds {
+    every lot in result { lot.auction.is_fair_outcome(lot.outcome) }
+  }
+
+  claim if succeeds {
+    every lot in result { lot.auction.is_whole_run(lot.outcome.steps) }
+  }
+
+  claim if succeeds {
+    every at, lot in result { is_prepared(lot.auction, sale, sale.lots[at], result[..at]) }
+  }
 
   // No records can make the replay fill the memory.
-  claim step_count(result) <= max_steps
+  claim if succeeds { step_count(result) <= max_steps }
 
   // Nobody's bill is more than their budget.
   claim every paddle: Paddle {
-    if sale.budget_of(paddle) is some(budget) { bill(paddle, result) <= budget }
+    if succeeds and sale.budget_of(paddle) is some(budget) { bill(paddle, result) <= budget }
   }
 
   // Nobody loses to a written bid that was received after theirs, at a price that they could pay.
-  claim every at, lot in result {
-    if lot.outcome.winner is some(winner) and winner.channel is :written {
-      passes_nobody_over(winner, sale, sale.lots[at], result[..at])
+  claim if succeeds {
+    every at, lot in result {
+      if lot.outcome.winner is some(winner) and winner.channel is :written {
+        passes_nobody_over(winner, sale, sale.lots[at], result[..at])
+      }
     }
   }
 
-  var played = List<PlayedLot>(), spent = Map<Paddle, Int>()
+  var played = List<PlayedLot>(), spent = Map<Paddle, Int>(), steps_left: Size = max_steps
   for done, lot in sale.lots {
     invariant played.size == done
+    invariant step_count(played) + steps_left == max_steps
     invariant every each in played { each.auction.is_fair_outcome(each.outcome) }
     invariant every each in played { each.auction.is_whole_run(each.outcome.steps) }
     invariant every at, each in played {
@@ -47,7 +66,8 @@ pub fn play(sale: Sale) -> List<PlayedLot> {
     }
 
     auction = prepare(sale, lot, spent)
-    outcome = auction.run()
+    outcome = auction.run(steps_left) else fail TooManySteps { lot: lot.number, max_steps }
+    steps_left -= outcome.steps.size
     if outcome.winner is some(winner) and sale.budget_of(winner.paddle) is not none {
       spent.get_or_insert(winner.paddle, 0) += winner.amount
     }

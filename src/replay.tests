@@ -1,3 +1,4 @@
+import ./random_sales { random_sale, sales_per_test }
 import ./samples { lot, sale_of }
 
 fn results(records: Sale) -> Text {
@@ -34,4 +35,27 @@ test "the largest amounts don't overflow" {
   var records = sale_of(List.filled(12, lot([(1, top), (2, top)], reserve: top)), [(1, top)])
   records.increments.first_step = top
   expect results(records) == "1:{top}" + " 2:{top}".repeat(11)
+}
+
+fn stopped_at(records: Sale, max_steps: Size) -> Text? {
+  _ = play(records, max_steps) catch e { return e.lot }
+  none
+}
+
+test "a sale is refused only past the limit on its steps, and with the lot that passes it" {
+  for seed in 0..sales_per_test {
+    records = random_sale(seed)
+    played = play(records)
+    var steps_so_far = 0
+    for at, each_lot in played {
+      if each_lot.outcome.steps.is_empty() { continue }
+      first = steps_so_far
+      steps_so_far += each_lot.outcome.steps.size
+      for max_steps in [first, steps_so_far - 1] {
+        expect stopped_at(records, max_steps) == records.lots[at].number
+      }
+    }
+
+    expect play(records, steps_so_far) == played
+  }
 }

@@ -107,4 +107,5 @@ fn main() {
   answer_the_absent_bidder()
   replay_a_huge_sale()
   refuse_an_endless_lot(9_999_999_999)
+  refuse_an_endless_lot(1_000_000_000_000_000_000)
 }
