@@ -66,3 +66,9 @@ test "a written bid's status says what has stopped it" {
     played.auction.book.map(order => order_status(played, order, played.outcome.standing(1)))
   expect statuses == ["leading", "out: max", "out: budget", "can bid"]
 }
+
+test "an earlier bid that's about to take over at its maximum isn't shown as out" {
+  played = replay.play(sale_of([samples.lot([(1, 600), (2, 600)])]))[0]
+  expect played.outcome.winner?.paddle == 1
+  expect order_status(played, played.auction.book[0], played.outcome.standing(2)) == "can match"
+}
