@@ -1,4 +1,5 @@
 import ./prices
+import ./random_sales { random_sale, sales_per_test }
 import ./samples { sale_of }
 
 // What's said of each step of a lot, and then of the hammer.
@@ -71,4 +72,49 @@ test "an earlier bid that's about to take over at its maximum isn't shown as out
   played = replay.play(sale_of([samples.lot([(1, 600), (2, 600)])]))[0]
   expect played.outcome.winner?.paddle == 1
   expect order_status(played, played.auction.book[0], played.outcome.standing(2)) == "can match"
+}
+
+fn house_bids_for(paddle: Paddle, steps: [Step]) -> Bool {
+  steps.any(step => step.bid.paddle == paddle and step.bid.channel is :written)
+}
+
+// Whether the records and the rest of the lot bear out a status that's shown after `done` steps.
+fn is_borne_out(status: Str, played: PlayedLot, order: Order, done: Size) -> Bool {
+  standing = played.outcome.standing(done)
+  if standing?.paddle == order.paddle { return status == "leading" }
+
+  to_come = played.outcome.steps[done..]
+  asking = played.auction.terms.asking(standing?.amount)
+  left = order.budget_left else order.maximum
+  is_finished = not house_bids_for(order.paddle, to_come)
+  match status {
+    "out: max" => is_finished and order.maximum < asking
+    "out: budget" => is_finished and left < asking <= order.maximum
+    "can bid" => asking <= min(order.maximum, left)
+    "can match" => to_come.first() is some(next)
+      and next.bid.paddle == order.paddle
+      and next.bid.amount == standing?.amount
+    else => false
+  }
+}
+
+test "what the screen says of a written bid is borne out by the rest of the lot" {
+  for seed in 0..sales_per_test {
+    records = random_sale(seed)
+    for at, played in replay.play(records) {
+      steps = played.outcome.steps
+      for done in 0..=steps.size {
+        for order in played.auction.book {
+          status = order_status(played, order, played.outcome.standing(done))
+          expect (seed, status, is_borne_out(status, played, order, done)) == (seed, status, true)
+        }
+      }
+
+      for done, step in steps {
+        if explain_step(records, records.lots[at], played, step).contains("no further step") {
+          expect (seed, house_bids_for(step.bid.paddle, steps[done + 1..])) == (seed, false)
+        }
+      }
+    }
+  }
 }
