@@ -27,6 +27,7 @@ Press Space to watch it happen, and `n` to read her note:
 | `q` | Quit |
 
 The screen is for the clerk, and shows everyone's names and limits. The saved notes are for bidders.
+A written bid is marked `can match` when it's about to take over from a later one at the same price.
 
 ## A sale
 A sale is a folder of six comma-separated UTF-8 files, like those in sample/. Amounts are whole

@@ -38,6 +38,10 @@ pub fn explain_hammer(records: Sale, played: PlayedLot) -> Text {
 // Says in a word or two where a written bid is while `standing` stands.
 pub fn order_status(played: PlayedLot, order: Order, standing: Bid?) -> Str {
   if standing?.paddle == order.paddle { return "leading" }
+  if standing is some(bid) and played.auction.priority_step(bid)?.bid.paddle == order.paddle {
+    return "can match"
+  }
+
   asking = played.auction.terms.asking(standing?.amount)
   if order.maximum < asking {
     "out: max"
