@@ -34,7 +34,12 @@ pub data Sale {
   lots: List<Lot>,
 }
 
-pub fn Sale.budget_of(self, paddle: Paddle) -> Amount? { @bidders.get(paddle)?.budget }
+pub fn Sale.budget_of(self, paddle: Paddle) -> Amount? {
+  // The claims about budgets all go through this, so it has to give the one on record.
+  claim if @bidders.get(paddle) is some(bidder) { result == bidder.budget } else { result is none }
+
+  @bidders.get(paddle)?.budget
+}
 
 pub fn Sale.name_of(self, paddle: Paddle) -> Str {
   @bidders.get(paddle)?.name else panic("every bid's paddle is checked when the sale is read")
