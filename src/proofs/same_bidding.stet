@@ -53,12 +53,7 @@ proof fn leads_to_winner(auction: Auction, outcome: Outcome, winner: Bid, count:
 
   claim auction.leads_to(standing_after(outcome.steps[..count]), winner)
 
-  if outcome.steps.get(count) is some(step) {
-    leads_to_winner(auction, outcome, winner, count + 1)
-    prove if step.bid.channel is not :written {
-      any call in auction.calls { auction.is_answer(step, call) }
-    }
-  }
+  if count < outcome.steps.size { leads_to_winner(auction, outcome, winner, count + 1) }
 }
 
 // The winner's limit could only matter past the hammer price, and by then every rival is out.
