@@ -1,5 +1,6 @@
 import ./random_sales { random_sale, sales_per_test }
 import ./samples { lot, sale_of }
+import ./sheets
 
 fn results(records: Sale) -> Text {
   play(records)
@@ -58,4 +59,33 @@ test "a sale is refused only past the limit on its steps, and with the lot that 
 
     expect play(records, steps_so_far) == played
   }
+}
+
+const sample_files = embed "../sample/"
+
+fn sample_sheet(sheet: sheets.Sheet) -> Text {
+  (_, contents) = sample_files.first_where(((name, _)) => name == sheet.file_name())
+    else panic("the sample has every sheet")
+  contents.utf8_lossy()
+}
+
+test "the sample's steps, buyers and prices" {
+  records = sheets.read_sale(sample_sheet)
+  stories = play(records).map(played => {
+    played.outcome.steps.map(step => "{step.bid.paddle}:{step.bid.amount} {step.move}").join(", ")
+  })
+
+  expect stories == [
+    "12:900 to_reserve, 11:950 raise, 12:1000 raise, 11:1100 raise, 12:1200 raise, 11:1300 raise, "
+      + "12:1400 raise, 11:1500 raise, 12:1500 priority",
+    "14:2000 to_reserve, 12:2200 raise, 14:2400 raise, 21:2600 live, 14:2800 raise, 22:3000 live, "
+      + "14:3200 raise",
+    "14:1500 raise, 11:1600 raise, 14:1700 raise, 11:1800 raise, 14:1800 priority, 11:1900 raise",
+    "11:500 raise, 21:550 live, 11:600 raise, 22:650 live, 11:700 raise, 21:750 live",
+    "12:300 raise, 21:320 live, 12:340 raise, 21:400 live",
+    "23:2400 live, 22:2600 live, 21:2700 refused(too_low), 23:2800 live, 22:3000 live, "
+      + "23:3200 refused(over_budget)",
+  ]
+
+  expect results(records) == "12:1500 14:3200 11:1900 21:750 unsold 22:3000"
 }
