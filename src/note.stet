@@ -130,8 +130,9 @@ fn Explainer.live(self, offer: Offer) -> Text {
     (:already_leading, some(price)) =>
       "you already held the bid, at {@money(price)}. That bid {fate}"
     (:already_leading, none) => panic("a leader has a standing bid")
+    // The next bid may have been the reserve, so it's given no figure.
     (:too_low, some(price)) if offer.amount > price =>
-      "it was less than a full step above the standing bid of {@money(price)}"
+      "it fell short of the next bid over the standing bid of {@money(price)}"
     (:too_low, some(price)) => "the bidding had already reached {@money(price)}"
     (:too_low, none) => "it was below the opening price of {@money(@loss.opening)}"
   }

@@ -70,10 +70,17 @@ test "a live bidder is told why an offer wasn't taken" {
   expect told(lot([], [(1, 400)])).ends_with("because it was below the opening price of £500.")
   expect told(lot([(2, 500)], [(1, 500)]))
     .ends_with("because the bidding had already reached £500.")
-  expect told(lot([(2, 500)], [(1, 550)])).ends_with("a full step above the standing bid of £500.")
+  expect told(lot([(2, 500)], [(1, 550)]))
+    .ends_with("because it fell short of the next bid over the standing bid of £500.")
   expect told(lot([], [(1, 700)]), budget: 600).ends_with("only £600 of your budget was available.")
   expect told(lot([], [(1, 500), (1, 900), (2, 600)]))
     .ends_with("held the bid, at £500. That bid was later outbid.")
+}
+
+test "an offer that fell short of the reserve reads as if it fell short of any other step" {
+  expect told(lot([], [(2, 500), (1, 510), (3, 900)], reserve: each(none, 520, 590)))
+    == "It sold for £900. Your offer of £510 in the room could not be taken, because it fell "
+      + "short of the next bid over the standing bid of £500."
 }
 
 test "every refused offer that reached the price is explained" {

@@ -38,6 +38,11 @@ fn Facts.one_step_over(self, price: Int) -> Int {
   price + step
 }
 
+fn Facts.next_bid_over(self, price: Int) -> Int {
+  reserve = @lot.reserve else 0
+  if price < reserve { min(reserve, @one_step_over(price)) } else { @one_step_over(price) }
+}
+
 fn Facts.missed_reserve(self, amount: Int) -> Bool {
   @winner is none and amount < (@lot.reserve else 0)
 }
@@ -124,8 +129,8 @@ fn Facts.about_offer(self, step: Step) -> List<Statement> {
     ("{held} was later outbid.", did_hold and stood < price),
     ("{held} was below the seller's reserve.", did_hold and @missed_reserve(stood)),
     (
-      "{refused} it was less than a full step above the standing bid of {pounds(stood)}.",
-      was_refused and 0 < stood < amount < @one_step_over(stood),
+      "{refused} it fell short of the next bid over the standing bid of {pounds(stood)}.",
+      was_refused and 0 < stood < amount < @next_bid_over(stood),
     ),
     ("{refused} the bidding had already reached {pounds(stood)}.", was_refused and amount <= stood),
     (
