@@ -274,7 +274,8 @@ pub spec fn Auction.is_house_bid(self, step: Step) -> Bool {
 }
 
 // The seller asked for this much, or another written bid was good for it. Otherwise it's at most
-// one step over a bid that had to be beaten: a live one, or a written one that's ahead in the book.
+// the next step price over a bid that had to be beaten: a live one, or a written one that's ahead
+// in the book.
 pub spec fn Auction.is_forced_price(self, bid: Bid, steps: [Step]) -> Bool {
   bid.amount == @terms.opening
     or bid.amount == @terms.reserve
@@ -284,7 +285,7 @@ pub spec fn Auction.is_forced_price(self, bid: Bid, steps: [Step]) -> Bool {
 
 pub spec fn Auction.had_to_beat(self, bid: Bid, rival: Bid) -> Bool {
   rival.paddle != bid.paddle
-    and bid.amount <= rival.amount + @terms.increments.step_at(rival.amount)
+    and bid.amount <= @terms.increments.step_price_above(rival.amount)
     and if rival.channel is :written { @has_priority(rival) }
 }
 

@@ -75,11 +75,30 @@ test "two written bids from one person don't compete" {
 
 test "the house answers the room until its client's maximum is reached" {
   expect auction([900]).with_room([(8, 600), (8, 800)]).story() == "1:500 8:600 1:700 8:800 1:900"
-  expect auction([900]).with_room([(8, 650), (9, 2000)]).story() == "1:500 8:650 1:750 9:2000"
+  expect auction([900]).with_room([(8, 650), (9, 2000)]).story() == "1:500 8:650 1:700 9:2000"
 }
 
 test "the room can win at exactly an absent bidder's maximum" {
   expect auction([800]).with_room([(8, 600), (8, 800)]).sold() == (8, 800)
+}
+
+test "the house answers a live bid between two steps with the next step price" {
+  amount: Amount = each(801, 850, 899)
+  lot = auction([900]).with_room([(2, amount)])
+  expect lot.story() == "1:500 2:{amount} 1:900" and lot.sold() == (1, 900)
+  expect auction([900]).with_room([(2, 900)]).sold() == (2, 900)
+}
+
+test "a live bidder is asked for the next step price too" {
+  lot = auction([]).with_room([(2, 800), (3, 950), (1, 975), (2, 1000)])
+  expect lot.story() == "2:800 3:950 too_low 2:1000" and lot.sold() == (2, 1000)
+}
+
+test "the bidding returns to its steps after a reserve between two" {
+  lot = auction([950, 1000], reserve: 950)
+  expect lot.story() == "1:950 2:1000" and lot.sold() == (2, 1000)
+  tied = auction([1000, 1000], reserve: 950)
+  expect tied.story() == "1:950 2:1000 1:1000" and tied.sold() == (1, 1000)
 }
 
 test "a call below the asking price changes nothing" {

@@ -58,20 +58,29 @@ fn limit_name(order: Order) -> Str {
 
 fn explain_price(records: Sale, played: PlayedLot, step: Step) -> Text {
   terms = played.auction.terms
-  if step.before?.paddle == step.bid.paddle {
-    return "They choose to raise their own bid, to meet the reserve."
-  }
-
   asking = terms.asking(step.before?.amount)
-  if step.bid.amount > asking {
+  is_own = step.before?.paddle == step.bid.paddle
+  if step.bid.amount > asking and not is_own {
     return "A jump past the asking price of {records.money(asking)}."
   }
 
   before = step.before else return "The opening price."
   rise = asking - before.amount
+  is_short = step.bid.amount == asking and rise < terms.increments.step_at(before.amount)
+  if is_own {
+    how: Text = if is_short { " by a short step of {records.money(rise)}" } else { "" }
+    return "They choose to raise their own bid{how}, to meet the reserve."
+  }
+
   rival = records.name_of(before.paddle)
-  if rise < terms.increments.step_at(before.amount) {
-    "A short step of {records.money(rise)} over {rival}, to meet the reserve."
+  if is_short {
+    purpose = if asking == terms.reserve {
+      "to meet the reserve"
+    } else {
+      "back to the usual steps"
+    }
+
+    "A short step of {records.money(rise)} over {rival}, {purpose}."
   } else {
     "One step of {records.money(rise)} over {rival}."
   }

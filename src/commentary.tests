@@ -32,13 +32,51 @@ test "steps that aren't one increment say why" {
   expect said(samples.lot([(1, 2000)], reserve: 800))[0].starts_with("Straight to the reserve")
   expect said(samples.lot([], [(1, 500), (2, 520), (1, 900)], reserve: 520))[1..3] == [
     "A short step of £20 over Ann Ash, to meet the reserve.",
-    "A jump past the asking price of £620.",
+    "A jump past the asking price of £600.",
   ]
 }
 
 test "a live bidder who comes up to the reserve isn't said to have a rival" {
   expect said(samples.lot([], [(1, 500), (1, 600)], reserve: 600))[1]
     == "They choose to raise their own bid, to meet the reserve."
+}
+
+test "a raise of one's own bid is a short step only if the reserve was the asking price" {
+  expect said(samples.lot([], [(1, 500), (1, 520)], reserve: 520))[1]
+    == "They choose to raise their own bid by a short step of £20, to meet the reserve."
+  expect said(samples.lot([], [(1, 500), (1, 530)], reserve: 520))[1]
+    == "They choose to raise their own bid, to meet the reserve."
+}
+
+test "a short step after a live bid goes back to the usual steps, unless it meets the reserve" {
+  back = "A short step of £50 over Bo Birch, back to the usual steps."
+  expect said(samples.lot([(1, 900)], [(2, 850)]))[2]
+    == "{back} Their maximum of £900 allows no further step."
+  expect said(samples.lot([], [(2, 850), (1, 900)], reserve: each(850, 950)))[1] == back
+  expect said(samples.lot([], [(2, 850), (1, 900)], reserve: 900))[1]
+    == "A short step of £50 over Bo Birch, to meet the reserve."
+}
+
+test "an opening price between two steps is followed by a short step" {
+  expect said(Lot { ..samples.lot([(1, 650), (2, 1000)]), opening: 625 }) == [
+    "The opening price. Their maximum of £650 allows no further step.",
+    "A short step of £75 over Ann Ash, back to the usual steps.",
+    "Sold to Bo Birch for £700. The next bid would have been £800.",
+  ]
+}
+
+test "a step stops short where the next row of increments begins" {
+  var records = sale_of([Lot { ..samples.lot([(1, 900), (2, 1000)]), opening: 900 }])
+  records.increments = prices.Increments {
+    first_step: 300,
+    bands: [prices.Band { from: 1000, step: 100 }],
+  }
+
+  played = replay.play(records)[0]
+  expect explain_step(records, records.lots[0], played, played.outcome.steps[1])
+    .starts_with("A short step of £100 over Ann Ash, back to the usual steps.")
+  expect explain_hammer(records, played)
+    == "Sold to Bo Birch for £1,000. The next bid would have been £1,100."
 }
 
 test "a budget is named when it's what stops the house" {

@@ -59,6 +59,14 @@ test "the budget is blamed only if the maximum would have reached the price" {
   expect not told(lot([(1, 700)], [(2, 900)]), budget: 600).contains("budget")
 }
 
+test "after a price between two steps, the next bid that's quoted is the next step price" {
+  expect told(lot([(1, 900)], [(2, 850)]), budget: 880)
+    == "It sold for £850. Your written maximum was £900, but only £880 of your budget was "
+      + "available. You held the bid until someone offered £850 in the room, and the first to bid "
+      + "an amount holds it. The next bid would have been £900, which is more than we could bid "
+      + "for you."
+}
+
 test "a live bidder is told what became of their last bid" {
   expect told(lot([(2, 900)], [(1, 600), (1, 800)]))
     == "It sold for £900. Your bid of £800 in the room was later outbid."
@@ -75,6 +83,12 @@ test "a live bidder is told why an offer wasn't taken" {
   expect told(lot([], [(1, 700)]), budget: 600).ends_with("only £600 of your budget was available.")
   expect told(lot([], [(1, 500), (1, 900), (2, 600)]))
     .ends_with("held the bid, at £500. That bid was later outbid.")
+}
+
+test "an offer between the standing bid and the next step price fell short" {
+  expect told(lot([], [(2, 800), (3, 950), (1, 975), (2, 1000)]))
+    == "It sold for £1,000. Your offer of £975 in the room could not be taken, because it fell "
+      + "short of the next bid over the standing bid of £950."
 }
 
 test "an offer that fell short of the reserve reads as if it fell short of any other step" {

@@ -29,13 +29,18 @@ fn Facts.new(reader: Paddle, records: Sale, played: [PlayedLot], at: Size) -> Fa
 
 fn pounds(amount: Int) -> Text { "£{amount.with_commas()}" }
 
+// Climbs the step prices from 0, until it's past `price`.
 fn Facts.one_step_over(self, price: Int) -> Int {
-  var step = @records.increments.first_step
-  for band in @records.increments.bands {
-    if band.from <= price { step = band.step }
+  var reached = 0, step = @records.increments.first_step, bands_begun = 0
+  while reached <= price {
+    reached += step
+    if @records.increments.bands.get(bands_begun) is some(band) and band.from <= reached {
+      (reached, step) = (band.from, band.step)
+      bands_begun += 1
+    }
   }
 
-  price + step
+  reached
 }
 
 fn Facts.next_bid_over(self, price: Int) -> Int {
