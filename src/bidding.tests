@@ -123,15 +123,16 @@ test "a call is refused if it's over what's left of the budget" {
 }
 
 // Says who wins among written bids, and for how much, without any bidding.
-fn sealed_result(maximums: [Amount], reserve: Int) -> (Int, Int)? {
-  tops = maximums.map(maximum => maximum / 100 * 100)
+fn sealed_result(maximums: [Amount], opening: Int, reserve: Int) -> (Int, Int)? {
+  least = max(opening, reserve)
+  tops = maximums.map(maximum => if maximum < least { 0 } else { max(least, maximum / 100 * 100) })
   best = try tops.max()
   winner = try tops.find(best)
-  var price = max(500, reserve)
-  if best < price { return none }
+  if best < least { return none }
+  var price = least
   for at, top in tops {
     if at != winner {
-      price = max(price, if at < winner { top + 100 } else { top })
+      price = max(price, if at < winner { top / 100 * 100 + 100 } else { top })
     }
   }
 
@@ -140,9 +141,12 @@ fn sealed_result(maximums: [Amount], reserve: Int) -> (Int, Int)? {
 
 test "any four written bids end as they would if they were just compared" {
   amounts: List<Amount> = [400, 500, 600, 700, 750, 800, 900, 1200]
-  reserve: Amount = each(100, 600, 800)
+  opening: Amount = each(500, 725)
+  reserve: Amount = each(100, 600, 750, 800)
   for choice in 0..4096 {
     maximums = [1, 8, 64, 512].map(place => amounts[choice / place % 8])
-    expect auction(maximums, reserve).sold() == sealed_result(maximums, reserve)
+    var lot = auction(maximums, reserve)
+    lot.terms.opening = opening
+    expect lot.sold() == sealed_result(maximums, opening, reserve)
   }
 }

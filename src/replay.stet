@@ -49,6 +49,15 @@ pub fn play(sale: Sale, max_steps: Size = max_sale_steps) -> List<PlayedLot> {
     }
   }
 
+  // No written bid loses while it could have paid a step price above the hammer price.
+  claim if succeeds {
+    every at, lot in result {
+      if lot.outcome.winner is some(winner) {
+        leaves_no_step_unbid(winner, sale, sale.lots[at], result[..at])
+      }
+    }
+  }
+
   var played = List<PlayedLot>(), spent = Map<Paddle, Int>(), steps_left: Size = max_steps
   for done, lot in sale.lots {
     invariant played.size == done
@@ -144,6 +153,18 @@ pub spec fn passes_nobody_over(winner: Bid, sale: Sale, lot: Lot, earlier: [Play
         winner.amount > lost.maximum
           or (sale.budget_of(lost.paddle) is some(budget)
             and bill(lost.paddle, earlier) + winner.amount > budget)
+      }
+    }
+  }
+}
+
+// Each step price above the winner's is over the maximum or the budget of each written bid that
+// lost.
+pub spec fn leaves_no_step_unbid(winner: Bid, sale: Sale, lot: Lot, earlier: [PlayedLot]) -> Bool {
+  every lost in lot.written.bids {
+    every price in winner.amount + 1..=lost.maximum {
+      if lost.paddle != winner.paddle and sale.increments.is_step_price(price) {
+        sale.budget_of(lost.paddle) is some(budget) and bill(lost.paddle, earlier) + price > budget
       }
     }
   }
