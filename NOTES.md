@@ -49,6 +49,8 @@
 - A save's folder is notes-N-unfinished until every note is in it, whole, and is then renamed
   notes-N. N is the lowest number from 1 for which neither name is taken. Nothing that was there
   before is changed or removed.
-- A save that fails says so, and leaves what it had written, under the unfinished name.
+- If someone else takes the name notes-N during a save, the save finishes under the next free number.
+- A save that fails says so, and leaves what it had written, under the unfinished name. If the disk
+  fails just after the rename and won't undo it, the folder keeps its new name, and has every note.
 - The program exits with 1 if the sale can't be read, has too many steps or there's no terminal,
   with 2 for a wrong command line, and with 130 after Ctrl-C.

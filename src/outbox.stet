@@ -8,6 +8,9 @@ import ./note
 
 const usual_mode = 0x1ff  // This is 777 in octal, which the umask narrows.
 
+fn finished_name(number: Int) -> Text { "notes-{number}" }
+fn unfinished_name(number: Int) -> Text { "notes-{number}-unfinished" }
+
 // Returns the name of the new folder that holds the notes. Using a new one each time means that
 // the clerk's edits are never overwritten, and a note from outdated records is never among them.
 pub fn save_notes(sale_folder: Path, state: App) -> Text {
@@ -16,37 +19,81 @@ pub fn save_notes(sale_folder: Path, state: App) -> Text {
     text == note.letter(disclosure.account_for(paddle, state.records, state.played))
   }
 
-  claim never uses files except [save_letter, file_details.make_folder]
+  // A folder is marked as finished only once every note has been saved in it.
+  claim before mark_finished(_, marked) {
+    every recipient in state.recipients {
+      save_letter(number: marked, paddle: recipient) returned _
+    }
+  }
+
+  claim never uses files except [save_letter, mark_finished, file_details.make_folder, io.exists]
   claim if succeeds {
     every recipient in state.recipients { save_letter(paddle: recipient) returned _ }
   }
 
-  name = make_next_folder(sale_folder)
+  claim if succeeds { mark_finished returned _ }
+
+  number = make_unfinished_folder(sale_folder)
   for paddle in state.recipients {
-    save_letter(sale_folder, name, paddle, note.letter(state.account_for(paddle)))
+    save_letter(sale_folder, number, paddle, note.letter(state.account_for(paddle)))
   }
 
-  name
+  mark_finished(sale_folder, number)
 }
 
-fn save_letter(sale_folder: Path, name: Str, paddle: Paddle, text: Str) {
+fn save_letter(sale_folder: Path, number: Int, paddle: Paddle, text: Str) {
   claim before io.save_new(_, contents, _) { contents == text.bytes }
   claim never uses files except [io.save_new]
   claim if succeeds { io.save_new returned _ }
 
-  io.save_new("{sale_folder}/{name}/paddle-{paddle}.txt", text)
+  io.save_new("{sale_folder}/{unfinished_name(number)}/paddle-{paddle}.txt", text)
 }
 
-fn make_next_folder(sale_folder: Path) -> Text {
+// The lowest number above `after` for which neither name is taken.
+fn free_number(sale_folder: Path, after: Int) -> Int {
+  var number = after + 1
+  while io.exists("{sale_folder}/{unfinished_name(number)}")
+      or io.exists("{sale_folder}/{finished_name(number)}") {
+    number += 1
+  }
+
+  number
+}
+
+fn make_unfinished_folder(sale_folder: Path) -> Int {
   var number = 0
   loop {
-    number += 1
-    name = "notes-{number}"
+    number = free_number(sale_folder, number)
     file_details.make_folder(
-      "{sale_folder}/{name}",
+      "{sale_folder}/{unfinished_name(number)}",
       usual_mode,
     ) catch io.Error { reason: :exists, .. } {
       continue
+    }
+
+    return number
+  }
+}
+
+// Renames the unfinished folder, and returns its new name. That has a later number if someone else
+// has taken this one's meanwhile.
+fn mark_finished(sale_folder: Path, number: Int) -> Text {
+  claim never uses files except [io.rename_new, io.sync_parent, io.exists]
+
+  unfinished: Path = "{sale_folder}/{unfinished_name(number)}"
+  var final_number = number
+  loop {
+    name = finished_name(final_number)
+    finished: Path = "{sale_folder}/{name}"
+    io.rename_new(unfinished, finished, durable: false) catch io.Error { reason: :exists, .. } {
+      final_number = free_number(sale_folder, final_number)
+      continue
+    }
+
+    // The sync is separate so that, if it fails, the folder is known to have moved and can go back.
+    io.sync_parent(finished) catch e {
+      io.rename_new(finished, unfinished, durable: false)
+      fail e
     }
 
     return name

@@ -6,6 +6,12 @@ with Fs, Disk, FileInfo, FileControl = FakeDisk.new()
 
 fn two_losers() -> App { App.new(sale_of([lot([(1, 900), (2, 600), (3, 700)])])) }
 
+fn has_every_note(name: Str) -> Bool {
+  io.list_names("sale/{name}") == ["paddle-2.txt", "paddle-3.txt"] and [2, 3].all(paddle => {
+    io.read_text("sale/{name}/paddle-{paddle}.txt") == note.letter(two_losers().account_for(paddle))
+  })
+}
+
 test "each loser's note is saved under their own paddle" {
   io.make_folders("sale")
   expect save_notes("sale", two_losers()) == "notes-1"
@@ -26,6 +32,7 @@ test "two clerks who save at once get a folder each" {
   io.make_folders("sale")
   names = tasks.map([1, 2], _ => save_notes("sale", two_losers()))
   expect names.sorted() == ["notes-1", "notes-2"]
+  expect io.list_names("sale") == names.sorted() and names.all(name => has_every_note(name))
 }
 
 test "a save that fails leaves the whole notes that it wrote, and the next uses a new folder" {
@@ -35,6 +42,75 @@ test "a save that fails leaves the whole notes that it wrote, and the next uses 
   expect save_notes("sale", two_losers()) fails io.Error { reason: :full, .. }
   Fs.free_bytes = 1_000_000
   expect save_notes("sale", two_losers()) == "notes-2"
-  expect io.list_names("sale/notes-1") == ["paddle-2.txt"]
-  expect io.read_text("sale/notes-1/paddle-2.txt") == first
+  expect io.list_names("sale") == ["notes-1-unfinished", "notes-2"] and has_every_note("notes-2")
+  expect io.list_names("sale/notes-1-unfinished") == ["paddle-2.txt"]
+  expect io.read_text("sale/notes-1-unfinished/paddle-2.txt") == first
+}
+
+test "a save that's killed at any point is whole or unfinished, and the next leaves it alone" {
+  io.make_folders("sale")
+  Disk.snapshot_at = each(0..=most_calls)
+  _ = save_notes("sale", two_losers())
+  with Fs, Disk, FileInfo, FileControl = Disk.at_snapshot() {
+    if io.exists("sale/notes-1") {
+      expect io.list_names("sale") == ["notes-1"] and has_every_note("notes-1")
+    } else if io.exists("sale/notes-1-unfinished") {
+      left = copy Fs.files
+      expect save_notes("sale", two_losers()) == "notes-2" and has_every_note("notes-2")
+      expect io.list_names("sale") == ["notes-1-unfinished", "notes-2"]
+      expect Fs.files.filter((path, _) => not path.starts_with("sale/notes-2/")) == left
+    } else {
+      expect io.list_names("sale") == []
+    }
+  }
+}
+
+test "a save takes the lowest number for which neither name is taken" {
+  io.make_folders("sale/notes-1")
+  io.make_folders("sale/notes-2-unfinished")
+  io.save("sale/notes-3", "a file")
+  io.save("sale/notes-4-unfinished", "another")
+  io.make_folders("sale/notes-6")
+  before = io.list_names("sale")
+  expect save_notes("sale", two_losers()) == "notes-5"
+  expect io.list_names("sale") == (before + ["notes-5"]).sorted()
+  expect io.list_names("sale/notes-1") == [] and io.list_names("sale/notes-2-unfinished") == []
+}
+
+test "a folder that takes the finished name during a save is left alone" {
+  io.make_folders("sale")
+  number = make_unfinished_folder("sale")
+  save_letter("sale", number, 2, "Dear Bo")
+  io.make_folders("sale/notes-1")
+  io.make_folders("sale/notes-2-unfinished")
+  expect mark_finished("sale", number) == "notes-3"
+  expect io.list_names("sale") == ["notes-1", "notes-2-unfinished", "notes-3"]
+  expect io.list_names("sale/notes-1") == [] and io.list_names("sale/notes-3") == ["paddle-2.txt"]
+}
+
+// A whole save makes fewer calls to the disk than this, as the tests below check.
+const most_calls = 80
+
+test "whichever call fails, the folder is named notes-1 only if the save succeeds" {
+  io.make_folders("sale")
+  calls_that_work = each(0..=most_calls)
+  Fs.failing_calls = [calls_that_work]
+  name: Text? = save_notes("sale", two_losers()) catch _ { none }
+  if calls_that_work == most_calls { expect not Fs.failing_calls.is_empty() }
+  Fs.failing_calls = []
+  if name is none {
+    expect io.list_names("sale").all(left => left == "notes-1-unfinished")
+  } else {
+    expect name == "notes-1" and io.list_names("sale") == ["notes-1"] and has_every_note("notes-1")
+  }
+}
+
+test "whenever the power is cut, a notes-1 has every note, and one that was announced is kept" {
+  io.make_folders("sale")
+  changes_that_work = each(0..=most_calls)
+  Disk.power_loss_after = changes_that_work
+  name: Text? = save_notes("sale", two_losers()) catch _ { none }
+  if changes_that_work == most_calls { expect name == "notes-1" }
+  Disk.restart(each(0..6))
+  if name is not none or io.exists("sale/notes-1") { expect has_every_note("notes-1") }
 }

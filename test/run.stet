@@ -4,6 +4,7 @@ import io
 import net
 import settings
 import tasks
+import unix
 import extra/tui
 
 const patience = 60s
@@ -17,8 +18,8 @@ fn wait_for(terminal: net.Conn, edit screen: tui.Pane, text: Str) {
   }
 }
 
-// Opens sale/, types each group of keys and waits for the text beside it, and then quits.
-fn drive(script: [(Str, Str)]) {
+// Starts the program on sale/, with a terminal of its own.
+fn start() -> exec.Child {
   program = settings.program("PROGRAM") else panic("PROGRAM isn't set")
   options = exec.Start {
     input: :terminal,
@@ -29,6 +30,12 @@ fn drive(script: [(Str, Str)]) {
   }
 
   :started(child) = exec.start("{program} sale", options) else panic("it didn't start")
+  child
+}
+
+// Opens sale/, types each group of keys and waits for the text beside it, and then quits.
+fn drive(script: [(Str, Str)]) {
+  child = start()
   terminal = Exec.stream(child, :input) else panic("it has no terminal")
   var screen = tui.Pane.new(80, 24, 0)
   wait_for(terminal, edit screen, "Lot 1:")
@@ -61,6 +68,40 @@ fn answer_the_absent_bidder() {
   if not saved.contains("priority") or saved.contains("Hugo") {
     panic("her note is wrong: {saved}")
   }
+}
+
+// Sends `signal` as soon as the first of 10,000 notes is there, and then saves the sample's notes.
+fn cut_a_save_short(signal: unix.SignalKind) {
+  io.remove_tree("sale")
+  copy_sample()
+  var bidders = "paddle,name,budget\n", live = "lot,paddle,amount,via\n"
+  for paddle in 0..=10_000 {
+    bidders.add("{paddle},Client {paddle},\n")
+    live.add("1,{paddle},1000,room\n")
+  }
+
+  io.save("sale/bidders.csv", bidders)
+  io.save("sale/written.csv", "lot,paddle,maximum,received\n")
+  io.save("sale/live.csv", live)
+  child = start()
+  terminal = Exec.stream(child, :input) else panic("it has no terminal")
+  var screen = tui.Pane.new(80, 24, 0)
+  wait_for(terminal, edit screen, "Lot 1:")
+  terminal.add("s".bytes)
+  deadline = Clock.monotonic() + patience
+  while not io.exists("sale/notes-1-unfinished/paddle-1.txt") {
+    if Clock.monotonic() > deadline { panic("it didn't save its first note") }
+    _ = tasks.sleep(1ms)
+  }
+
+  _ = exec.stop(child, signal, patience)
+  left = io.list_names("sale/notes-1-unfinished")
+  copy_sample()
+  drive([("s", "Saved 6 notes in notes-2")])
+  folders = io.list_names("sale").filter(name => name.starts_with("notes"))
+  if folders != ["notes-1-unfinished", "notes-2"] { panic("the saves left {folders}") }
+  if io.list_names("sale/notes-2").size != 6 { panic("the second save isn't whole") }
+  if io.list_names("sale/notes-1-unfinished") != left { panic("the first save was changed") }
 }
 
 // The sale has 10,000 lots and 300,000 bids, and its last lot takes two million steps.
@@ -105,6 +146,8 @@ fn refuse_an_endless_lot(maximum: Int) {
 
 fn main() {
   answer_the_absent_bidder()
+  cut_a_save_short(:hup)
+  cut_a_save_short(:kill)
   replay_a_huge_sale()
   refuse_an_endless_lot(9_999_999_999)
   refuse_an_endless_lot(1_000_000_000_000_000_000)
