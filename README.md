@@ -28,6 +28,8 @@ Press Space to watch it happen, and `n` to read her note:
 
 The screen is for the clerk, and shows everyone's names and limits. The saved notes are for bidders.
 A written bid is marked `can match` when it's about to take over from a later one at the same price.
+Until every note is in it, a save's folder has a name like notes-1-unfinished, so that's what a save
+leaves if it fails or is cut short. Press `s` again for a whole set in a new folder.
 
 ## A sale
 A sale is a folder of six comma-separated UTF-8 files, like those in sample/. Amounts are whole
@@ -60,11 +62,15 @@ shown has at most ten million steps. They don't rule out a panic.
 **Who wins, and for how much**
 - A written bid never wins at a price that one received earlier could pay. Of two with the same
   time, the one that was entered first counts as earlier.
-- The house bids exactly the asking price, as NOTES.md defines it, for the earliest client who can
-  pay it and doesn't lead. It bids more only to go to the reserve, and less only to take over from
-  a later written bid at the same price.
+- A written bid never loses while its maximum and its remaining budget both cover a step price above
+  the hammer price.
+- The asking price is the lowest step price above the standing bid, or the reserve if that comes
+  sooner. With no bid yet, it's the opening price.
+- The house bids exactly the asking price, for the earliest client who can pay it and doesn't lead.
+  It bids more only to go to the reserve, and less only to take over from a later written bid at
+  the same price.
 - A written bid that wins pays the opening price, the reserve, a price that another written bid was
-  good for, or at most one step over a live bid or an earlier written one.
+  good for, or at most the next step price over a live bid or an earlier written one.
 - Every live bid is heard once, in order, when the house has nothing to add. It's taken unless it's
   over budget, below the asking price or on top of the bidder's own, and the reason that's recorded
   for a refusal is true.
@@ -83,6 +89,8 @@ shown has at most ten million steps. They don't rule out a panic.
 - Everyone who lost a lot has a note, and nobody else does. It's written from a true and complete
   list of the lots that they lost and bought.
 - A save that succeeds has written each of those notes, and the program writes no other file.
+- A save renames its folder only after each of those notes has been written without a failure.
+  That it writes to and renames the right folder is only tested.
 
 Prices that were called in the saleroom aren't secret. One may be the same figure as the reserve, or
 as a maximum that was bid in full. Titles are quoted as they are, even if they name someone.
@@ -95,4 +103,7 @@ as a maximum that was bid in full. Titles are quoted as they are, even if they n
 - That a sale is refused as too long only if it is, and that the right lot is named.
 - Reading the files. That includes the times received, entering written bids in the order of their
   rows, and refusing increments that aren't in rising order.
-- The screen and its commentary, the names of the saved files, and what a failed save leaves.
+- The screen and its commentary, including what's called a short step.
+- The names of the saved files and folders, and what an unfinished save leaves. A save is tried with
+  a failure, a kill and a power cut at each point on a simulated disk, and the built program gets a
+  hang-up and a kill.
