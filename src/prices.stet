@@ -32,14 +32,12 @@ pub fn Increments.step_price_above(self, price: Amount) -> Int {
     invariant next_band == Int.max_value() or (price < next_band and @is_step_price(next_band))
 
     if band.from <= price {
-      proof next_in_row(band.from, band.step, price)
       return min(next_band, price + band.step - (price - band.from) % band.step)
     }
 
     next_band = min(next_band, band.from)
   }
 
-  proof next_in_row(0, @first_step, price)
   min(next_band, price + @first_step - price % @first_step)
 }
 
@@ -84,19 +82,4 @@ pub spec fn Increments.is_step_price(self, price: Int) -> Bool {
 
 pub spec fn row_gives(from: Int, step: Amount, later: [Band], price: Int) -> Bool {
   from <= price and (price - from) % step == 0 and every band in later { price < band.from }
-}
-
-// Rounding up from `price` gives the very next of a row's prices.
-proof fn next_in_row(from: Int, step: Amount, price: Int) {
-  require from <= price
-
-  spec next = price + step - (price - from) % step
-  claim (next - from) % step == 0
-  claim every between in price + 1..next { (between - from) % step != 0 }
-
-  spec whole_steps = (price - from) / step
-  index_splits(whole_steps + 1, 0, step)
-  prove every between in price + 1..next { (between - from) % step != 0 } by {
-    division_is_unique(between - from, step, whole_steps, (price - from) % step + between - price)
-  }
 }
