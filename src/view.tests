@@ -55,6 +55,14 @@ test "the latest step is in view, even after scrolling up" {
   expect screen_after("{down}\r{left}\t\t{up.repeat(30)} ").contains("Sold to Di Dogwood")
 }
 
+test "a short step back to the usual steps is shown" {
+  var state = App.new(sale_of([lot([(1, 900)], [(2, 850)])])), session = ui.Session.new((120, 24))
+  session.send_keys("\r")
+  screen = render(edit session, edit state)
+  expect screen.contains("A short step of £50 over Bo Birch, back to the usual steps.")
+  expect screen.contains("Sold to Ann Ash for £900.")
+}
+
 test "n opens the note to someone who lost this lot, and l goes back to the same step" {
   expect screen_after("n").contains("Dear Bo Birch,")
     and screen_after("n").contains("It sold for £600.")
