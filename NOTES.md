@@ -1,6 +1,15 @@
 # Notes
 
+## Open questions
+- On a queried lot whose hammer isn't showing yet, should `c` stop at that hammer first? For now it
+  goes to the next queried lot after this one, and comes back to this one last.
+- With a log, a client can make a live offer while their written bid leads, and then lose at that
+  same price to an earlier written bid. "That bid was later outbid" would be false, so the note says
+  "That bid gave way to an earlier written bid for the same amount." Is that the wording you want?
+
 ## Rules that must always hold
+These hold with a log too.
+
 1. The house never bids more for me than my written maximum.
 2. No bid of mine is more than what's left of my budget, so my purchases never add up to more.
 3. I'm never made to outbid myself.
@@ -12,12 +21,17 @@
 9. My live bid is taken if I can afford it, it meets the asking price and I don't already lead.
 10. My written bid never loses while my maximum and my remaining budget both cover a step price
     above the hammer price.
-11. A folder that the program names notes-N holds every note of that save.
+11. A folder that the program names notes-N holds every note of that save, and held.txt if any note
+    is held.
+12. No saved note contradicts the results on whether a lot sold, its price, or what its reader
+    bought.
+13. If I lost a lot by the results, I have a saved note or a line in held.txt, and never both.
 
 ## Other rules
 - Lots are sold in the order listed. A budget counts hammer prices, with no premium or tax.
-- The house bids first. The next live bid is heard only when no written bid has anything to add.
-- Of the written bids that can pay the asking price, the house uses the earliest.
+- Without a log, the house bids first. The next live bid is heard only when no written bid has
+  anything to add.
+- Of the written bids that can pay the asking price, the house uses the earliest. A log may use any.
 - The increments fix one set of step prices for the whole sale. Each row gives its `from`, and that
   plus each whole number of its `step`, below the next row's `from`.
 - The asking price, for the house and for live bidders, is the lowest step price above the standing
@@ -25,10 +39,11 @@
 - The screen calls a bid at the asking price a short step if it's less than the standing bid's
   increment up. It's said to meet the reserve if it's the reserve, even one that's a step price,
   and otherwise to go back to the usual steps.
-- A written bid that can meet the reserve goes straight to it. Nobody bids for the seller.
+- A written bid that can meet the reserve goes straight to it, though a log may climb there by
+  steps. Nobody bids for the seller.
 - A live bid may jump past the asking price. One below it is shown as refused, and changes nothing.
 - Between a written and a live bid, whoever bids an amount first holds it.
-- The higher of two written bids pays as little as will win.
+- The higher of two written bids pays as little as will win, though a log may cost it more.
 - A written maximum between two steps isn't bid in full.
 - A budget binds its owner's live bids too. A written maximum binds only the house.
 - A live bidder may raise their own bid only to meet the reserve.
@@ -46,11 +61,38 @@
 - Titles are public, and are quoted as they are.
 - A price that the room heard is public, even when it equals the reserve. So is whether the winning
   bid came in writing, from the room or by telephone.
-- A save's folder is notes-N-unfinished until every note is in it, whole, and is then renamed
-  notes-N. N is the lowest number from 1 for which neither name is taken. Nothing that was there
-  before is changed or removed.
+- A save's folder is notes-N-unfinished until every note and any held.txt is in it, whole, and is
+  then renamed notes-N. N is the lowest number from 1 for which neither name is taken. Nothing that
+  was there before is changed or removed.
 - If someone else takes the name notes-N during a save, the save finishes under the next free number.
 - A save that fails says so, and leaves what it had written, under the unfinished name. If the disk
   fails just after the rename and won't undo it, the folder keeps its new name, and has every note.
 - The program exits with 1 if the sale can't be read, has too many steps or there's no terminal,
   with 2 for a wrong command line, and with 130 after Ctrl-C.
+
+## With a log
+- The house adds no bid until a lot's rows run out. Then it carries on as it does without a log, and
+  those steps are marked "not in the log". So is every step of a lot that has no rows.
+- Room and telephone rows are judged like any live bid.
+- A written row is refused, and changes nothing, if it's over the client's maximum, over their
+  remaining budget, on top of their own bid, or at a wrong price. The first that applies is given.
+- A right price is the asking price, a reserve above that, or the standing price when taking over
+  from a later written bid. Any earlier client may take over, and not just the earliest.
+- A written bid is shown as "can match" only if it does go on to take over at the standing price.
+- A note says "You held the bid until…" only if its reader held it just before the winning bid.
+  Otherwise it says that someone offered the price first.
+
+## With results
+- A lot is queried if the replay's buyer or price, or whether it sold, differs from its result; if a
+  written row was refused; or if the replay leaves it unsold although a written bid covered the
+  opening price and the reserve within its budget.
+- Budgets always follow the replay, and not the results.
+- A note is held for everyone who bid on a queried lot, even if the bid was refused, and for its
+  recorded buyer. That's so even if the replay has them lose nothing.
+- On a queried lot, `n` opens at someone whose note is held for it.
+- A save says how many notes it held, even if that's none.
+- A sale is refused if it has both log.csv and live.csv, or log.csv without results.csv; if a result
+  is missing, repeated or half empty, or names an unknown lot or paddle; or if a written row has no
+  written bid behind it. A missing result is reported with its lot, since it has no line.
+- A result that the bidding couldn't have led to, such as a price below the reserve or a buyer who
+  never bid, is queried and not refused.
