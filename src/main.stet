@@ -13,7 +13,7 @@ import ./sheets
 import ./view
 
 // Nothing is written but the notes, so the claims in outbox cover all that reaches the disk.
-claim never uses files except [io.read_text, outbox.save_notes]
+claim never uses files except [io.exists, io.read_text, outbox.save_notes]
 
 // Replays the bids of the sale whose CSV files are in FOLDER.
 data Options { folder: cli.File }
@@ -39,7 +39,10 @@ fn run_on_screen(edit app: App, folder: Path) -> ui.Ending {
 fn main() -> u8 {
   options = cli.read<Options>("lotwon") catch e { return cli.report(e) }
   folder = options.folder.path()
-  records = sheets.read_sale(sheet => io.read_text("{folder}/{sheet.file_name()}")) catch e {
+  records = sheets.read_sale(
+    sheet => io.exists("{folder}/{sheet.file_name()}"),
+    sheet => io.read_text("{folder}/{sheet.file_name()}"),
+  ) catch e {
     return match e {
       io.Error(problem) => io.report(1, "lotwon: {problem}")
       sheets.Mistake(mistake) => io.report(1, "lotwon: {system.unquoted_line(mistake.describe())}")

@@ -63,14 +63,18 @@ test "a sale is refused only past the limit on its steps, and with the lot that 
 
 const sample_files = embed "../sample/"
 
+fn sample_has(sheet: sheets.Sheet) -> Bool {
+  sample_files.any(((name, _)) => name == sheet.file_name())
+}
+
 fn sample_sheet(sheet: sheets.Sheet) -> Text {
   (_, contents) = sample_files.first_where(((name, _)) => name == sheet.file_name())
-    else panic("the sample has every sheet")
+    else panic("the sample has every sheet that a sale needs")
   contents.utf8_lossy()
 }
 
 test "the sample's steps, buyers and prices" {
-  records = sheets.read_sale(sample_sheet)
+  records = sheets.read_sale(sample_has, sample_sheet)
   stories = play(records).map(played => {
     played.outcome.steps.map(step => "{step.bid.paddle}:{step.bid.amount} {step.move}").join(", ")
   })

@@ -8,13 +8,25 @@ pub data Bidder { name: Text, budget: Amount? = none }
 
 pub data LiveBid { paddle: Paddle, amount: Amount, channel: LiveChannel }
 
+// How a lot ended, according to the saleroom's own record.
+pub type Recorded = unsold | sold(buyer: Paddle, price: Amount)
+
+pub fn Recorded.buyer(self) -> Paddle? {
+  if self is :sold(buyer, _) { buyer } else { none }
+}
+
+pub fn Recorded.price(self) -> Amount? {
+  if self is :sold(_, price) { price } else { none }
+}
+
 pub data Lot {
   number: Text,
   title: Text,
   opening: Amount,
   reserve: Amount? = none,
   written: Book = Book(),
-  live: List<LiveBid> = [],  // These are in the order they were made.
+  live: List<LiveBid> = [],    // These are in the order they were made.
+  recorded: Recorded? = none,  // Every lot of a sale has this, or none does.
 }
 
 pub fn Lot.has_bid_from(self, paddle: Paddle) -> Bool {

@@ -1,18 +1,22 @@
-// Reads a sale from its six CSV files, and refuses one whose records don't fit together.
+// Reads a sale from its CSV files, and refuses one whose records don't fit together.
 import csv
 import time
 import ./bidding { LiveChannel, Paddle }
 import ./book { WrittenBid }
 import ./prices { Amount, Band, Increments }
-import ./sale { Bidder, LiveBid, Lot, Sale }
+import ./sale { Bidder, LiveBid, Lot, Recorded, Sale }
 
-pub type Sheet = sale | increments | bidders | lots | written | live
+pub type Sheet = sale | increments | bidders | lots | written | live | results
 
 pub fn Sheet.file_name(self) -> Text { "{@name}.csv" }
 
-pub data Mistake { sheet: Sheet, line: Int, message: Text }
+// `line` is none if no one line is at fault.
+pub data Mistake { sheet: Sheet, line: Int?, message: Text }
 
-pub fn Mistake.describe(self) -> Text { "{@sheet.file_name()}, line {@line}: {@message}" }
+pub fn Mistake.describe(self) -> Text {
+  place: Text = if @line is some(line) { ", line {line}" } else { "" }
+  "{@sheet.file_name()}{place}: {@message}"
+}
 
 type Words = Text
   where not it.is_blank(), "can't be blank",
@@ -24,17 +28,19 @@ data BidderRow is csv.Csv { paddle: Paddle, name: Words, budget: Amount? }
 data LotRow is csv.Csv { lot: Words, title: Words, opening: Amount, reserve: Amount? }
 data WrittenRow is csv.Csv { lot: Words, paddle: Paddle, maximum: Amount, received: Text }
 data LiveRow is csv.Csv { lot: Words, paddle: Paddle, amount: Amount, via: Text }
+data ResultRow is csv.Csv { lot: Words, paddle: Paddle?, price: Amount? }
 
 // What's wrong with the row that's being read.
 type BadRow { message: Text }
 
-pub fn read_sale<E>(text_of: fn(Sheet) -> Text fails E) -> Sale {
+pub fn read_sale<E>(exists: fn(Sheet) -> Bool fails E, text_of: fn(Sheet) -> Text fails E) -> Sale {
   heading = read_heading(text_of(:sale))
   increments = read_increments(text_of(:increments))
   bidders = read_bidders(text_of(:bidders))
   var lots = read_lots(text_of(:lots))
   add_written(edit lots, bidders, text_of(:written))
   add_live(edit lots, bidders, text_of(:live))
+  if exists(:results) { add_results(edit lots, bidders, text_of(:results)) }
   Sale {
     house: heading.house,
     title: heading.title,
@@ -176,4 +182,25 @@ fn add_live(edit lots: Map<Text, Lot>, bidders: Map<Paddle, Bidder>, text: Str) 
 
     lot.live.push(LiveBid { paddle: row.paddle, amount: row.amount, channel })
   })
+}
+
+fn add_results(edit lots: Map<Text, Lot>, bidders: Map<Paddle, Bidder>, text: Str) {
+  each_row<ResultRow>(:results, text, row => {
+    edit lot = lots.get(row.lot) else fail unknown_lot(row.lot)
+    if lot.recorded is not none { fail BadRow { message: "lot {row.lot} is listed twice" } }
+    lot.recorded = match (row.paddle, row.price) {
+      (none, none) => Recorded.unsold
+      (some(buyer), some(price)) => {
+        check_paddle(bidders, buyer)
+        Recorded.sold(buyer, price)
+      }
+      else => fail BadRow { message: "paddle and price must both be given, or both be empty" }
+    }
+  })
+
+  for number, lot in lots {
+    if lot.recorded is none {
+      fail Mistake { sheet: :results, line: none, message: "lot {number} has no result" }
+    }
+  }
 }

@@ -5,6 +5,7 @@ table headings(sheet: Sheet) -> Str {
   :lots       => "lot,title,opening,reserve"
   :written    => "lot,paddle,maximum,received"
   :live       => "lot,paddle,amount,via"
+  :results    => "lot,paddle,price"
 }
 
 table usual_rows(sheet: Sheet) -> Str {
@@ -14,20 +15,24 @@ table usual_rows(sheet: Sheet) -> Str {
   :lots       => "7A,Harbour,500,800\n2,Marsh,100,"
   :written    => "7A,1,900,2026-12-01 09:15"
   :live       => "7A,2,850,telephone\n7A,3,600,room"
+  :results    => "2,,\n7A,1,900"
 }
 
+// The sale has results only if that's the file that's changed.
 fn with_file(changed: Sheet, text: Str) -> Sale {
-  read_sale(sheet => if sheet == changed {
-    "{text}"
-  } else {
-    "{headings(sheet)}\n{usual_rows(sheet)}"
-  })
+  read_sale(
+    sheet => sheet is not :results or changed is :results,
+    sheet => if sheet == changed { "{text}" } else { "{headings(sheet)}\n{usual_rows(sheet)}" },
+  )
 }
 
 fn with_rows(sheet: Sheet, rows: Str) -> Sale { with_file(sheet, "{headings(sheet)}\n{rows}") }
 
 fn complaint(sheet: Sheet, rows: Str) -> Text {
-  _ = with_rows(sheet, rows) catch e { return "{e.line}: {e.message}" }
+  _ = with_rows(sheet, rows) catch e {
+    return if e.line is some(line) { "{line}: {e.message}" } else { e.describe() }
+  }
+
   "accepted"
 }
 
@@ -89,6 +94,25 @@ test "a cell that makes no sense is refused, with its column" {
     .starts_with("2: received ")
   expect complaint(:bidders, "1, ,5") == "2: name can't be blank"
   expect complaint(:bidders, "1,\x1b[2J,") == "2: name must be one line of plain text"
+}
+
+test "results are optional, and may come in any order" {
+  expect with_rows(:live, "").lots.all(lot => lot.recorded is none)
+  lots = with_rows(:results, usual_rows(:results)).lots
+  expect lots[0].recorded == Recorded.sold(1, 900) and lots[1].recorded == Recorded.unsold
+}
+
+test "a result that's missing, repeated, half empty or unknown is refused" {
+  expect complaint(:results, "7A,1,900") == "results.csv: lot 2 has no result"
+  expect complaint(:results, "") == "results.csv: lot 7A has no result"
+  expect complaint(:results, "2,,\n7A,1,900\n{each("2,,", "2,1,100")}")
+    == "4: lot 2 is listed twice"
+  expect complaint(:results, "2,,\n{each("7A,1,", "7A,,900")}")
+    == "3: paddle and price must both be given, or both be empty"
+  expect complaint(:results, "9,,") == "2: lot 9 isn't in lots.csv"
+  expect complaint(:results, "2,9,100") == "2: paddle 9 isn't in bidders.csv"
+  expect complaint(:results, "2,1,{each("0", "1.50")}").starts_with("2: price ")
+  expect with_file(:results, "") fails Mistake { sheet: :results, line: 1, .. }
 }
 
 test "any rows are read or refused" (sheet: Sheet, rows: Text) { _ = complaint(sheet, rows) }
