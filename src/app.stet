@@ -2,6 +2,7 @@
 import unicode
 import ./bidding { Paddle }
 import ./disclosure { Account }
+import ./queries { Audit }
 import ./replay { PlayedLot }
 import ./sale { Sale }
 
@@ -12,6 +13,7 @@ pub data Search { query: Text = "", has_failed: Bool = false }
 pub type App {
   pub readonly records: Frozen<Sale>,
   pub readonly played: Frozen<List<PlayedLot>>,
+  pub readonly audit: Frozen<Audit>,
   pub readonly recipients: Frozen<List<Paddle>>,
   pub readonly screen: Screen = :lots,
   // What came of a save, until the clerk dismisses it.
@@ -32,7 +34,13 @@ pub fn App.new(take records: Sale) -> App {
 
   played = replay.play(records)
   recipients = disclosure.disappointed(played)
-  App { records: Frozen.of(records), played: Frozen.of(played), recipients: Frozen.of(recipients) }
+  audit = queries.audit(records, played)
+  App {
+    records: Frozen.of(records),
+    played: Frozen.of(played),
+    audit: Frozen.of(audit),
+    recipients: Frozen.of(recipients),
+  }
 }
 
 pub fn App.account_for(self, paddle: Paddle) -> Account {
@@ -77,6 +85,18 @@ pub fn App.step_back(edit self) {
   } else if @lot_at > 0 {
     @select_lot(@lot_at - 1)
     @skip_to_hammer()
+  }
+}
+
+// Goes to the hammer of the next queried lot after this one, wrapping round.
+pub fn App.go_to_next_queried(edit self) {
+  for ahead in 1..=@records.lots.size {
+    at = (@lot_at + ahead) % @records.lots.size
+    if @audit.queried.has(at) {
+      @select_lot(at)
+      @skip_to_hammer()
+      return
+    }
   }
 }
 

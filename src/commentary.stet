@@ -2,8 +2,9 @@
 // into a note.
 import time
 import ./bidding { Bid, Order, Paddle, Refusal, Step }
+import ./queries { Reason }
 import ./replay { PlayedLot }
-import ./sale { Lot, Sale }
+import ./sale { Lot, Recorded, Sale }
 
 pub fn explain_step(records: Sale, lot: Lot, played: PlayedLot, step: Step) -> Text {
   reason: Text = match step.move {
@@ -34,6 +35,16 @@ pub fn explain_hammer(records: Sale, played: PlayedLot) -> Text {
     "Not sold. No bid was taken at the opening price of {records.money(terms.opening)}."
   }
 }
+
+pub fn explain_result(records: Sale, recorded: Recorded) -> Text {
+  match recorded {
+    :unsold => "Recorded result: not sold."
+    :sold(buyer, price) =>
+      "Recorded result: sold to {records.name_of(buyer)} for {records.money(price)}."
+  }
+}
+
+pub table explain_query(reason: Reason) -> Str { :differs => "the replay differs from the result" }
 
 // Says in a word or two where a written bid is while `standing` stands.
 pub fn order_status(played: PlayedLot, order: Order, standing: Bid?) -> Str {

@@ -4,6 +4,7 @@ import extra/tui { Style }
 import ./app { App }
 import ./bidding { Step }
 import ./commentary
+import ./marks
 import ./replay { PlayedLot }
 import ./sale { Lot, Sale }
 
@@ -29,13 +30,19 @@ pub fn show(edit state: App) {
   if ui.is_pressed(:right, help: "step") or ui.is_pressed(:char(' ')) { state.step_forward() }
   if ui.is_pressed(:left, help: "back") { state.step_back() }
   if ui.is_pressed(:enter, help: "hammer") { state.skip_to_hammer() }
+  if not state.audit.queried.is_empty() and ui.is_pressed(:char('c'), help: "query") {
+    state.go_to_next_queried()
+  }
 }
 
 fn lot_list(edit state: App) {
   ui.panel("Lots ↑↓", width: :percent(28), () => {
     selected = ui.list("lots", state.records.lots.size, state.lot_at, at => {
       lot = state.records.lots[at]
-      ui.label("{lot.number} {lot.title}")
+      marks.label(
+        "{lot.number} {lot.title}",
+        if state.audit.queried.has(at) { "queried" } else { none },
+      )
     })
 
     state.select_lot(selected)
@@ -98,12 +105,7 @@ fn bidding_so_far(state: App) {
       if played.outcome.steps.get(at) is some(step) {
         show_step(state.records, lot, played, step)
       } else {
-        style = Style {
-          bold: true,
-          color: if played.outcome.winner is none { :yellow } else { :green },
-        }
-
-        ui.text(commentary.explain_hammer(state.records, played), style: style)
+        show_hammer(state, lot, played)
       }
     })
 
@@ -120,4 +122,15 @@ fn show_step(records: Sale, lot: Lot, played: PlayedLot, step: Step) {
     style: if step.is_taken() { Style { bold: true } } else { Style { color: :red } },
   )
   ui.column(padding: (2, 0), () => ui.text(commentary.explain_step(records, lot, played, step)))
+}
+
+fn show_hammer(state: App, lot: Lot, played: PlayedLot) {
+  style = Style { bold: true, color: if played.outcome.winner is none { :yellow } else { :green } }
+  ui.text(commentary.explain_hammer(state.records, played), style: style)
+  recorded = lot.recorded else return
+  ui.text(commentary.explain_result(state.records, recorded))
+  reasons = state.audit.queried.get(state.lot_at) else return
+  for reason in reasons {
+    ui.text("Queried: {commentary.explain_query(reason)}.", style: marks.warning)
+  }
 }

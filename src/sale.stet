@@ -46,6 +46,8 @@ pub data Sale {
   lots: List<Lot>,
 }
 
+pub fn Sale.has_results(self) -> Bool { @lots.first()?.recorded is not none }
+
 pub fn Sale.budget_of(self, paddle: Paddle) -> Amount? {
   // The claims about budgets all go through this, so it has to give the one on record.
   claim if @bidders.get(paddle) is some(bidder) { result == bidder.budget } else { result is none }

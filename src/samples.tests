@@ -2,7 +2,7 @@
 import ./bidding { LiveChannel, Paddle }
 import ./book { Book, WrittenBid }
 import ./prices { Amount, Increments }
-import ./sale { Bidder, LiveBid, Lot, Sale }
+import ./sale { Bidder, LiveBid, Lot, Recorded, Sale }
 
 // These have paddles 1 to 4.
 pub const names: List<Text> = ["Ann Ash", "Bo Birch", "Cy Cedar", "Di Dogwood"]
@@ -36,6 +36,12 @@ pub fn lot(
     live: live.map(((paddle, amount)) => LiveBid { paddle, amount, channel }),
   }
 }
+
+pub fn sold(take lot: Lot, buyer: Paddle, price: Amount) -> Lot {
+  Lot { ..lot, recorded: Recorded.sold(buyer, price) }
+}
+
+pub fn unsold(take lot: Lot) -> Lot { Lot { ..lot, recorded: Recorded.unsold } }
 
 // Numbers the lots from 1.
 pub fn sale_of(lots: [Lot], budgets: [(Paddle, Amount)] = []) -> Sale {

@@ -3,11 +3,12 @@ import extra/term_ui as ui
 import extra/tui { Style }
 import ./app { App }
 import ./lot_screen
+import ./marks
 import ./note_screen
 import ./outbox
 
 pub fn show(edit state: App, sale_folder: Path) {
-  ui.label(" {state.records.house}: {state.records.title}", style: Style { bold: true })
+  top_line(state)
   match state.screen {
     :lots => {
       lot_screen.show(edit state)
@@ -20,7 +21,10 @@ pub fn show(edit state: App, sale_folder: Path) {
   }
 
   if ui.is_pressed(:char('/'), help: "find") { state.search = app.Search {} }
-  if not state.recipients.is_empty() and ui.is_pressed(:char('s'), help: "save notes") {
+
+  // The shorter name leaves room for c in 80 columns.
+  save_help = if state.audit.queried.is_empty() { "save notes" } else { "save" }
+  if not state.recipients.is_empty() and ui.is_pressed(:char('s'), help: save_help) {
     state.notice = save(state, sale_folder)
   }
 
@@ -28,6 +32,18 @@ pub fn show(edit state: App, sale_folder: Path) {
   ui.key_help()
   search_dialog(edit state)
   notice_dialog(edit state)
+}
+
+fn top_line(state: App) {
+  heading = " {state.records.house}: {state.records.title}"
+  (queried, bold) = (state.audit.queried.size, Style { bold: true })
+  if not state.records.has_results() {
+    ui.label(heading, style: bold)
+  } else if queried == 0 {
+    marks.label(heading, "All lots agree ", bold, Style { color: :green })
+  } else {
+    marks.label(heading, "{queried.with_noun("lot", "lots")} queried ", bold)
+  }
 }
 
 fn search_dialog(edit state: App) {

@@ -1,6 +1,7 @@
 // A Session runs the view with no terminal.
 import system { FakeDisk }
-import ./samples { lot, sale_of }
+import ./sale { Sale }
+import ./samples { lot, sale_of, sold, unsold }
 
 with Fs, Disk, FileInfo, FileControl = FakeDisk.new()
 
@@ -22,8 +23,10 @@ fn render(edit session: ui.Session, edit state: App) -> Text {
   session.render((edit provider) => with ui.View = edit provider { show(edit state, ".") }).text()
 }
 
-fn screen_after(keys: Str) -> Text {
-  var state = sample_app(), session = ui.Session.new((80, 24))
+fn screen_after(keys: Str) -> Text { screen_of(sample_app().records, keys) }
+
+fn screen_of(records: Sale, keys: Str) -> Text {
+  var state = App.new(records), session = ui.Session.new((80, 24))
   session.send_keys(keys)
   render(edit session, edit state)
 }
@@ -98,6 +101,51 @@ test "/ finds a lot or a note" {
 test "a search that finds nothing says so, and its letters aren't shortcuts" {
   expect screen_after("/snq\r").contains("Nothing matches")
   expect screen_after("/snq\r\x1b") == screen_after("")
+}
+
+// Lots 1 and 3 differ from their results.
+fn queried_sale() -> Sale {
+  sale_of([
+    sold(lot([(1, 900)]), 4, 600),
+    sold(lot([(2, 500)], [(3, 600)]), 3, 600),
+    unsold(lot([(1, 500)])),
+    unsold(lot([])),
+  ])
+}
+
+test "the top line counts the queried lots, and the list marks each one" {
+  var records = queried_sale()
+  records.title = "A very long title. ".repeat(10)
+  for edit each_lot in records.lots { each_lot.title = records.title }
+  lines = screen_of(records, "").lines().map(line => "{line}")
+  expect lines[0].contains("2 lots queried")
+  expect lines[2..6].map(line => line.contains("queried")) == [true, false, true, false]
+  expect screen_of(sale_of([unsold(lot([]))]), "").lines()[0].contains("All lots agree")
+}
+
+test "the hammer shows the recorded result, and why the lot is queried" {
+  queried = screen_of(queried_sale(), "\r")
+  expect queried.contains("Recorded result: sold to Di Dogwood for £600.")
+    and queried.contains("Queried: the replay differs from the result.")
+  agreed = screen_of(queried_sale(), "/4\r\r")
+  expect agreed.contains("Recorded result: not sold.") and not agreed.contains("Queried")
+  expect not screen_of(queried_sale(), " ").contains("Recorded")
+}
+
+test "c goes to the next queried lot's hammer, and wraps round" {
+  records = queried_sale()
+  expect screen_of(records, each("c", "{down}c", "ccc")) == screen_of(records, "/3\r\r")
+  expect screen_of(records, each("cc", "/4\rc")) == screen_of(records, "\r")
+  expect screen_of(records, "").lines().last() is some(help)
+    and help.contains("c query")
+    and help.contains("q quit")
+  expect screen_of(records, "nc") == screen_of(records, "n")
+}
+
+test "a sale without results has nothing to say about them" {
+  screen = screen_after("\r")
+  expect not ["agree", "quer", "Recorded"].any(word => screen.contains(word))
+  expect screen_after("c") == screen_after("")
 }
 
 test "any keys work on a screen of any size" (columns: u8, rows: u8, choices: List<u8>) {
