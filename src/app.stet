@@ -14,6 +14,7 @@ pub type App {
   pub readonly records: Frozen<Sale>,
   pub readonly played: Frozen<List<PlayedLot>>,
   pub readonly audit: Frozen<Audit>,
+  // Everyone who has a note, whether it's drafted or held, by paddle number.
   pub readonly recipients: Frozen<List<Paddle>>,
   pub readonly screen: Screen = :lots,
   // What came of a save, until the clerk dismisses it.
@@ -27,14 +28,19 @@ pub type App {
 }
   // The proofs about notes are for the replay of these very records.
   claim replay.play(@records) returns replayed and @played == replayed
-  claim @recipients == disclosure.disappointed(@played)
+  claim @played.size == @records.lots.size
+  claim @audit == queries.audit(@records, @played)
+  claim every paddle: Paddle {
+    @recipients.has(paddle)
+      == (disclosure.disappointed(@played).has(paddle) or @audit.held.has(paddle))
+  }
 
 pub fn App.new(take records: Sale) -> App {
   require not records.lots.is_empty()
 
   played = replay.play(records)
-  recipients = disclosure.disappointed(played)
   audit = queries.audit(records, played)
+  recipients = Set.of(disclosure.disappointed(played) + audit.held.keys()).keys().sorted()
   App {
     records: Frozen.of(records),
     played: Frozen.of(played),
@@ -47,15 +53,23 @@ pub fn App.account_for(self, paddle: Paddle) -> Account {
   disclosure.account_for(paddle, @records, @played)
 }
 
+pub fn App.is_held(self, paddle: Paddle) -> Bool { @audit.held.has(paddle) }
+
 pub fn App.show_lots(edit self) { @screen = :lots }
 
-// Opens at someone who lost the current lot, and prefers the note that was last open.
+// Opens at someone who lost the current lot or whose note is held for it, and prefers the note that
+// was last open.
 pub fn App.show_notes(edit self) {
   @screen = :notes
-  losers = disclosure.losers(@played[@lot_at])
-  first = losers.first() else return
-  if not losers.has(@recipients[@note_at]) {
-    @note_at = @recipients.find(first) else panic("everyone who lost a lot has a note")
+  concerned = if @audit.queried.has(@lot_at) {
+    queries.parties(@records.lots[@lot_at])
+  } else {
+    disclosure.losers(@played[@lot_at])
+  }
+
+  first = concerned.first() else return
+  if not concerned.has(@recipients[@note_at]) {
+    @note_at = @recipients.find(first) else panic("each of them has a note, drafted or held")
   }
 }
 

@@ -1,4 +1,4 @@
-// Saves the drafts as text files.
+// Saves the drafts as text files, with a list of the notes that are held.
 import file_details
 import io
 import ./app { App }
@@ -19,25 +19,45 @@ pub fn save_notes(sale_folder: Path, state: App) -> Text {
     text == note.letter(disclosure.account_for(paddle, state.records, state.played))
   }
 
-  // A folder is marked as finished only once every note has been saved in it.
+  // A note that's held is never saved, and the list is saved only if there's one to put on it.
+  claim before save_letter(_, _, paddle, _) { not state.is_held(paddle) }
+  claim before save_held_list(_, _, text) {
+    not state.audit.held.is_empty() and text == held_list(state)
+  }
+
+  // A folder is marked as finished only once every other note and that list have been saved in it.
   claim before mark_finished(_, marked) {
     every recipient in state.recipients {
-      save_letter(number: marked, paddle: recipient) returned _
+      state.is_held(recipient) or save_letter(number: marked, paddle: recipient) returned _
     }
   }
 
-  claim never uses files except [save_letter, mark_finished, file_details.make_folder, io.exists]
+  claim before mark_finished(_, marked) {
+    state.audit.held.is_empty() or save_held_list(number: marked) returned _
+  }
+
+  claim never uses files except [
+    save_letter,
+    save_held_list,
+    mark_finished,
+    file_details.make_folder,
+    io.exists,
+  ]
   claim if succeeds {
-    every recipient in state.recipients { save_letter(paddle: recipient) returned _ }
+    every recipient in state.recipients {
+      state.is_held(recipient) or save_letter(paddle: recipient) returned _
+    }
   }
 
   claim if succeeds { mark_finished returned _ }
 
   number = make_unfinished_folder(sale_folder)
   for paddle in state.recipients {
+    if state.is_held(paddle) { continue }
     save_letter(sale_folder, number, paddle, note.letter(state.account_for(paddle)))
   }
 
+  if not state.audit.held.is_empty() { save_held_list(sale_folder, number, held_list(state)) }
   mark_finished(sale_folder, number)
 }
 
@@ -47,6 +67,25 @@ fn save_letter(sale_folder: Path, number: Int, paddle: Paddle, text: Str) {
   claim if succeeds { io.save_new returned _ }
 
   io.save_new("{sale_folder}/{unfinished_name(number)}/paddle-{paddle}.txt", text)
+}
+
+// A line for each held note, by paddle number.
+fn held_list(state: App) -> Text {
+  state.recipients
+    .filter(paddle => state.is_held(paddle))
+    .map(paddle => {
+      lots = state.audit.held[paddle].map(at => "lot {state.records.lots[at].number}")
+      "paddle {paddle}: {lots.join(", ")}\n"
+    })
+    .join("")
+}
+
+fn save_held_list(sale_folder: Path, number: Int, text: Str) {
+  claim before io.save_new(_, contents, _) { contents == text.bytes }
+  claim never uses files except [io.save_new]
+  claim if succeeds { io.save_new returned _ }
+
+  io.save_new("{sale_folder}/{unfinished_name(number)}/held.txt", text)
 }
 
 // The lowest number above `after` for which neither name is taken.

@@ -1,6 +1,6 @@
 import system { FakeDisk }
 import tasks
-import ./samples { lot, sale_of }
+import ./samples { lot, sale_of, sold, unsold }
 
 with Fs, Disk, FileInfo, FileControl = FakeDisk.new()
 
@@ -113,4 +113,38 @@ test "whenever the power is cut, a notes-1 has every note, and one that was anno
   if changes_that_work == most_calls { expect name == "notes-1" }
   Disk.restart(each(0..6))
   if name is not none or io.exists("sale/notes-1") { expect has_every_note("notes-1") }
+}
+
+// Bo loses a lot that agrees with its result. The other two lots are queried.
+fn two_held() -> App {
+  var records = sale_of([
+    sold(lot([(3, 900)]), 1, 500),
+    sold(lot([(1, 900), (2, 600)]), 1, 600),
+    unsold(lot([(3, 500)])),
+  ])
+  records.lots[0].number = "9A"
+  App.new(records)
+}
+
+fn has_note_and_list(name: Str) -> Bool {
+  io.list_names("sale/{name}") == ["held.txt", "paddle-2.txt"]
+    and io.read_text("sale/{name}/paddle-2.txt") == note.letter(two_held().account_for(2))
+    and io.read_text("sale/{name}/held.txt") == "paddle 1: lot 9A\npaddle 3: lot 9A, lot 3\n"
+}
+
+test "held notes are listed by paddle, with their lots in sale order, and the rest are saved" {
+  io.make_folders("sale")
+  expect has_note_and_list(save_notes("sale", two_held()))
+}
+
+test "whichever call fails or whenever the power is cut, a notes-1 has its held.txt" {
+  io.make_folders("sale")
+  that_work = each(0..=most_calls)
+  is_power_cut = each(false, true)
+  if is_power_cut { Disk.power_loss_after = that_work } else { Fs.failing_calls = [that_work] }
+  name: Text? = save_notes("sale", two_held()) catch _ { none }
+  if that_work == most_calls { expect name == "notes-1" }
+  Fs.failing_calls = []
+  if is_power_cut { Disk.restart(each(0..6)) }
+  if name is not none or io.exists("sale/notes-1") { expect has_note_and_list("notes-1") }
 }

@@ -73,7 +73,12 @@ fn search_dialog(edit state: App) {
 
 fn save(state: App, sale_folder: Path) -> Text {
   name = outbox.save_notes(sale_folder, state) catch e { return "The notes weren't all saved: {e}" }
-  "Saved {state.recipients.size.with_noun("note", "notes")} in {name}, inside the sale's folder."
+  held = state.audit.held.size
+  saved = state.recipients.size - held
+  report = "Saved {saved.with_noun("note", "notes")} in {name}, inside the sale's folder."
+  if not state.records.has_results() { return report }
+  listing = if held == 0 { "" } else { ", listed there in held.txt" }
+  "{report}\nHeld {held.with_noun("note", "notes")}{listing}."
 }
 
 fn notice_dialog(edit state: App) {

@@ -142,6 +142,26 @@ test "c goes to the next queried lot's hammer, and wraps round" {
   expect screen_of(records, "nc") == screen_of(records, "n")
 }
 
+test "a held note is listed as held, and shows its queried lots in place of a draft" {
+  screen = screen_of(queried_sale(), "n")
+  expect screen.lines()[2..5].map(line => line.cut_text("││").0.contains("held"))
+    == [true, false, true]
+  expect screen.contains("The note to Ann Ash is held") and not screen.contains("Dear")
+  expect ["1", "2", "3"].map(number => screen.contains("Lot {number}: Harbour"))
+    == [true, false, true]
+  expect screen_of(queried_sale(), "{down}n").contains("Dear Bo Birch,")
+  expect screen_of(queried_sale(), "{down}nlcn").contains("The note to Ann Ash is held")
+}
+
+test "with results, s says how many notes it saved and held" {
+  screen = screen_of(queried_sale(), "s")
+  expect screen.contains("Saved 1 note in notes-1")
+    and screen.contains("Held 2 notes, listed there in held.txt.")
+  agreed = sale_of([sold(lot([(2, 500)], [(3, 600)]), 3, 600)])
+  expect screen_of(agreed, "s").contains("Held 0 notes.")
+  expect not screen_after("s").contains("Held")
+}
+
 test "a sale without results has nothing to say about them" {
   screen = screen_after("\r")
   expect not ["agree", "quer", "Recorded"].any(word => screen.contains(word))
