@@ -17,13 +17,20 @@ pub fn Order.limit(self) -> Int {
   if @budget_left is some(left) { min(left, @maximum) } else { @maximum }
 }
 
-pub type LiveChannel = Channel where it is not :written
+// A bid that was called in the saleroom, and is in the records.
+pub data Call { paddle: Paddle, amount: Amount, channel: Channel, budget_left: Int? = none }
 
-// A bid from the room or a telephone.
-pub data Call { paddle: Paddle, amount: Amount, channel: LiveChannel, budget_left: Int? = none }
-
-// The `book` has the earliest written bid first, and `calls` are in the order they were made.
-pub data Auction { terms: Terms, book: List<Order>, calls: List<Call> = [] }
+// The `book` has the earliest written bid first, and `calls` are in the order they were made. If
+// `is_logged`, they come from the auctioneer's log, which has the house's bids too.
+pub data Auction {
+  terms: Terms,
+  book: List<Order>,
+  calls: List<Call> = [],
+  is_logged: Bool = false,
+}
+  where calls.all(call => {
+    call.channel is not :written or (is_logged and book.any(order => order.paddle == call.paddle))
+  })
 
 // What's left of the budget of someone who bid on this lot, if they have one.
 pub fn Auction.budget_left(self, paddle: Paddle) -> Int? {
@@ -31,17 +38,23 @@ pub fn Auction.budget_left(self, paddle: Paddle) -> Int? {
     else @calls.first_where(call => call.paddle == paddle)?.budget_left
 }
 
-pub type Refusal = over_budget | already_leading | too_low
+pub type Refusal =
+  | over_maximum  // only for a log's written row
+  | over_budget
+  | already_leading
+  | wrong_price  // only for a log's written row
+  | too_low      // only for a live bid
 
 pub type Move =
   | raise             // The house bids the asking price.
   | to_reserve        // The house goes past the asking price, to the reserve.
   | priority          // An earlier written bid takes over from a later one, at the same price.
-  | live              // A call is taken.
+  | live              // A live bid is taken.
   | refused(Refusal)  // A call isn't taken.
 
-// `before` is the bid that stood until this step.
-pub data Step { before: Bid?, bid: Bid, move: Move }
+// `before` is the bid that stood until this step. A step answers a call, or else the house added
+// it.
+pub data Step { before: Bid?, bid: Bid, move: Move, is_call: Bool = false }
 
 pub fn Step.is_taken(self) -> Bool { @move is not :refused(_) }
 
@@ -90,7 +103,7 @@ fn Auction.raising_step(self, standing: Bid?) -> Step? {
 // The house's next bid for an absent client, if it has one.
 fn Auction.house_step(self, standing: Bid?) -> Step? {
   claim if result is some(step) { step.before == standing and @is_fair(step) }
-  claim if result is some(step) { @is_house_bid(step) }
+  claim if result is some(step) { @is_house_bid(step) and not step.is_call }
   claim if result is some(step) and @reserve_is_in_reach(standing) {
     @reserve_is_in_reach(step.after())
   }
@@ -111,15 +124,45 @@ fn Auction.refusal(self, call: Call, standing: Bid?) -> Refusal? {
   if call.amount < @terms.asking(standing?.amount) { :too_low } else { none }
 }
 
-fn Auction.live_step(self, call: Call, standing: Bid?) -> Step {
-  claim result.before == standing and @is_answer(result, call)
+// What becomes of a log's written row. The auctioneer may use any client, and climb to the reserve.
+fn Auction.written_move(self, call: Call, standing: Bid?) -> Move {
+  place = @book.find_where(order => order.paddle == call.paddle)
+    else panic("a written row has a written bid behind it")
+  if call.amount > @book[place].maximum { return :refused(:over_maximum) }
+  if call.amount > @book[place].limit() { return :refused(:over_budget) }
+  if leads(call.paddle, standing) { return :refused(:already_leading) }
+
+  asking = @terms.asking(standing?.amount)
+  if call.amount == asking { return :raise }
+  if call.amount > asking and call.amount == @terms.reserve { return :to_reserve }
+  takes_over = standing is some(bid)
+    and bid.channel is :written
+    and bid.amount == call.amount
+    and not @book[..place].any(order => order.paddle == bid.paddle)
+  if takes_over { :priority } else { :refused(:wrong_price) }
+}
+
+fn Auction.answer(self, call: Call, standing: Bid?) -> Step {
+  claim result.before == standing and result.is_call and @is_answer(result, call)
   claim if @calls.has(call) and result.is_taken() { @is_fair(result) }
 
   Step {
     before: standing,
     bid: Bid { paddle: call.paddle, amount: call.amount, channel: call.channel },
-    move: if @refusal(call, standing) is some(reason) { :refused(reason) } else { :live },
+    move: if call.channel is :written {
+      @written_move(call, standing)
+    } else if @refusal(call, standing) is some(reason) {
+      :refused(reason)
+    } else {
+      :live
+    },
+    is_call: true,
   }
+}
+
+// The house adds nothing to a log until its rows run out.
+fn Auction.house_may_add(self, calls_heard: Int) -> Bool {
+  not @is_logged or calls_heard >= @calls.size
 }
 
 // Returns none if the bidding takes more than `max_steps`.
@@ -136,9 +179,10 @@ pub fn Auction.run(self, max_steps: Size) -> Outcome? {
     }
   }
 
-  // A seller isn't left with a lot that an absent client would have paid enough for.
+  // A seller isn't left with a lot that an absent client would have paid enough for. A log can
+  // bring that about, and the lot is then queried.
   claim every at in 0..@book.size {
-    if result is some(outcome) and @could_buy(at) { outcome.winner is not none }
+    if result is some(outcome) and not @is_logged and @could_buy(at) { outcome.winner is not none }
   }
 
   // Nor with one that a live bidder offered enough for, and could afford.
@@ -153,17 +197,23 @@ pub fn Auction.run(self, max_steps: Size) -> Outcome? {
     }
   }
 
-  // An absent client is never overcharged.
+  // The house never bids past the asking price, except to go to the reserve.
+  claim if result is some(outcome) {
+    every step in outcome.steps {
+      if step.is_taken() and step.bid.channel is :written { @is_within_asking(step) }
+    }
+  }
+
+  // An absent client is never overcharged, though a log may cost them more than they had to pay.
   claim if result is some(outcome)
+      and not @is_logged
       and outcome.winner is some(winner)
       and winner.channel is :written {
     @is_forced_price(winner, outcome.steps)
   }
 
-  // No live bid goes unheard.
-  claim if result is some(outcome) {
-    outcome.steps.count(step => step.bid.channel is not :written) == @calls.size
-  }
+  // No call goes unheard.
+  claim if result is some(outcome) { outcome.steps.count(step => step.is_call) == @calls.size }
 
   var steps = List<Step>(), standing: Bid? = none, calls_heard = 0
   loop {
@@ -181,10 +231,15 @@ pub fn Auction.run(self, max_steps: Size) -> Outcome? {
     }
 
     invariant every step in steps {
-      if step.bid.channel is :written { @is_house_bid(step) } else { @is_settled(step.before) }
+      if step.is_taken() and step.bid.channel is :written { @is_within_asking(step) }
     }
 
-    invariant if standing is some(bid) and bid.channel is :written { @is_forced_price(bid, steps) }
+    invariant every at, step in steps { @is_in_turn(step, at) }
+    invariant if @is_logged { calls_heard == min(steps.size, @calls.size) }
+    invariant if not @is_logged and standing is some(bid) and bid.channel is :written {
+      @is_forced_price(bid, steps)
+    }
+
     invariant steps.size <= max_steps and @is_start_of_run(steps)
     invariant is_unbroken(steps) and standing == standing_after(steps)
     invariant if standing is some(bid) { @is_allowed(bid) }
@@ -192,7 +247,7 @@ pub fn Auction.run(self, max_steps: Size) -> Outcome? {
       any step in steps { step.is_taken() and step.bid == bid }
     }
 
-    invariant steps.count(step => step.bid.channel is not :written) == calls_heard <= @calls.size
+    invariant steps.count(step => step.is_call) == calls_heard <= @calls.size
     invariant @answers_calls(steps, calls_heard)
     invariant every call in @calls[..calls_heard] {
       if @would_buy(call) {
@@ -201,14 +256,14 @@ pub fn Auction.run(self, max_steps: Size) -> Outcome? {
     }
 
     // This is why a client who could buy the lot always gets to the reserve.
-    invariant @reserve_is_in_reach(standing)
+    invariant @is_logged or @reserve_is_in_reach(standing)
 
-    step = if @house_step(standing) is some(by_house) {
+    step = if @house_may_add(calls_heard) and @house_step(standing) is some(by_house) {
       by_house
     } else {
       call = @calls.get(calls_heard) else break
       calls_heard += 1
-      @live_step(call, standing)
+      @answer(call, standing)
     }
 
     if steps.size == max_steps { return none }
@@ -234,6 +289,7 @@ pub spec fn Auction.is_allowed(self, bid: Bid) -> Bool {
     any call in @calls {
       call.paddle == bid.paddle
         and call.amount == bid.amount
+        and call.channel == bid.channel
         and bid.amount <= (call.budget_left else bid.amount)
     }
   }
@@ -273,6 +329,10 @@ pub spec fn Auction.is_house_bid(self, step: Step) -> Bool {
   }
 }
 
+pub spec fn Auction.is_within_asking(self, step: Step) -> Bool {
+  step.bid.amount <= @terms.asking(step.before?.amount) or step.bid.amount == @terms.reserve
+}
+
 // The seller asked for this much, or another written bid was good for it. Otherwise it's at most
 // the next step price over a bid that had to be beaten: a live one, or a written one that's ahead
 // in the book.
@@ -292,30 +352,74 @@ pub spec fn Auction.had_to_beat(self, bid: Bid, rival: Bid) -> Bool {
 pub spec fn Call.is_affordable(self) -> Bool { @amount <= (@budget_left else @amount) }
 
 pub spec fn Auction.would_buy(self, call: Call) -> Bool {
-  call.is_affordable() and call.amount >= max(@terms.opening, @terms.reserve else 0)
+  call.channel is not :written
+    and call.is_affordable()
+    and call.amount >= max(@terms.opening, @terms.reserve else 0)
 }
 
 // The call is recorded as it was made. It's taken unless there's a true reason to refuse it.
 pub spec fn Auction.is_answer(self, step: Step, call: Call) -> Bool {
+  step.bid.paddle == call.paddle
+    and step.bid.amount == call.amount
+    and step.bid.channel == call.channel
+    and if call.channel is :written {
+      @is_written_answer(step)
+    } else {
+      @is_live_answer(step, call)
+    }
+}
+
+pub spec fn Auction.is_live_answer(self, step: Step, call: Call) -> Bool {
   is_enough = call.amount >= @terms.asking(step.before?.amount)
   is_needless = step.before is some(own)
     and own.paddle == call.paddle
     and not (own.amount < (@terms.reserve else 0) <= call.amount)
-  step.bid.paddle == call.paddle
-    and step.bid.amount == call.amount
-    and step.bid.channel == call.channel
-    and match step.move {
-      :live => call.is_affordable() and is_enough and not is_needless
-      :refused(:over_budget) => not call.is_affordable()
-      :refused(:already_leading) => is_needless
-      :refused(:too_low) => not is_enough
-      :raise | :to_reserve | :priority => false
-    }
+  match step.move {
+    :live => call.is_affordable() and is_enough and not is_needless
+    :refused(:over_budget) => not call.is_affordable()
+    :refused(:already_leading) => is_needless
+    :refused(:too_low) => not is_enough
+    :raise | :to_reserve | :priority | :refused(:over_maximum) | :refused(:wrong_price) => false
+  }
 }
 
-// The live steps answer the first `count` calls, each once and in order.
+// A written row is refused for the first reason that applies, and otherwise it's taken.
+pub spec fn Auction.is_written_answer(self, step: Step) -> Bool {
+  bid = step.bid
+  client = @book.first_where(order => order.paddle == bid.paddle) else return false
+  may_bid = client.allows(bid.amount) and step.before?.paddle != bid.paddle
+  asking = @terms.asking(step.before?.amount)
+  is_reserve = bid.amount == @terms.reserve and bid.amount > asking
+  takes_over = step.before is some(later)
+    and later.channel is :written
+    and later.amount == bid.amount
+    and @is_ahead(bid.paddle, later.paddle)
+  match step.move {
+    :refused(:over_maximum) => bid.amount > client.maximum
+    :refused(:over_budget) => bid.amount <= client.maximum and not client.allows(bid.amount)
+    :refused(:already_leading) => client.allows(bid.amount) and step.before?.paddle == bid.paddle
+    :refused(:wrong_price) => may_bid and not (bid.amount == asking or is_reserve or takes_over)
+    :raise => may_bid and bid.amount == asking
+    :to_reserve => may_bid and is_reserve
+    :priority => may_bid and takes_over
+    :live | :refused(:too_low) => false
+  }
+}
+
+// Of these two clients, `first` is the one that the book comes to first.
+pub spec fn Auction.is_ahead(self, first: Paddle, second: Paddle) -> Bool {
+  @book.first_where(order => order.paddle == first or order.paddle == second)?.paddle == first
+}
+
+// A log's rows all come first. Without one, a call waits until the house has nothing to add.
+pub spec fn Auction.is_in_turn(self, step: Step, at: Int) -> Bool {
+  (if @is_logged { step.is_call == (at < @calls.size) })
+    and if step.is_call { @is_logged or @is_settled(step.before) } else { @is_house_bid(step) }
+}
+
+// The steps answer the first `count` calls, each once and in order.
 pub spec fn Auction.answers_calls(self, steps: [Step], count: Int) -> Bool {
-  answers = steps.filter(step => step.bid.channel is not :written)
+  answers = steps.filter(step => step.is_call)
   answers.size == count <= @calls.size
     and every at, step in answers { @is_answer(step, @calls[at]) }
 }
@@ -362,8 +466,8 @@ pub spec fn is_unbroken(steps: [Step]) -> Bool {
   }
 }
 
-// Every bid is fair, each call is answered once the house has nothing to add, the house left
-// nothing undone, and the last bid wins if it meets the reserve.
+// Every bid is fair, each call is answered in its turn, the house left nothing undone, and the last
+// bid wins if it meets the reserve.
 pub spec fn Auction.is_fair_outcome(self, outcome: Outcome) -> Bool {
   last = standing_after(outcome.steps)
   is_sold = last is some(bid) and bid.amount >= (@terms.reserve else 0)
@@ -371,9 +475,7 @@ pub spec fn Auction.is_fair_outcome(self, outcome: Outcome) -> Bool {
     and (every step in outcome.steps {
       if step.is_taken() { @is_fair(step) }
     })
-    and (every step in outcome.steps {
-      if step.bid.channel is :written { @is_house_bid(step) } else { @is_settled(step.before) }
-    })
+    and (every at, step in outcome.steps { @is_in_turn(step, at) })
     and @answers_calls(outcome.steps, @calls.size)
     and @is_settled(last)
     and outcome.winner == (if is_sold { last } else { none })
@@ -384,8 +486,9 @@ pub spec fn Auction.is_fair_outcome(self, outcome: Outcome) -> Bool {
 pub spec fn Auction.next_step(self, done: [Step]) -> Step? {
   opaque
   standing = standing_after(done)
-  if @house_step(standing) is some(step) { return step }
-  @live_step(try @calls.get(done.count(step => step.bid.channel is not :written)), standing)
+  calls_heard = done.count(step => step.is_call)
+  if @house_may_add(calls_heard) and @house_step(standing) is some(step) { return step }
+  @answer(try @calls.get(calls_heard), standing)
 }
 
 // Each step is the one that `run` would choose.
@@ -400,9 +503,11 @@ pub spec fn Auction.is_whole_run(self, steps: [Step]) -> Bool {
 
 // `other` has the same prices and bids, apart from how much of each limit `outcome` left unspent.
 // The winner's may be anything that covers the price. Anyone else's may be anything that gives the
-// same yes or no to each price that came up.
+// same yes or no to each price that came up. Each has to give the same answer to its own rows in a
+// log.
 pub spec fn Auction.differs_only_in_unspent(self, other: Auction, outcome: Outcome) -> Bool {
   @terms == other.terms
+    and @is_logged == other.is_logged
     and @book.size == other.book.size
     and @calls.size == other.calls.size
     and (every at, call in @calls {
@@ -414,8 +519,17 @@ pub spec fn Auction.differs_only_in_unspent(self, other: Auction, outcome: Outco
       twin = other.book[at]
       is_untested = @answer_alike(order, twin, standing_after(outcome.steps))
         and every step in outcome.steps { @answer_alike(order, twin, step.before) }
-      order.paddle == twin.paddle and (both_cover(outcome.winner, order, twin) or is_untested)
+      order.paddle == twin.paddle
+        and (both_cover(outcome.winner, order, twin) or is_untested)
+        and every call in @calls { judge_alike(order, twin, call) }
     }
+}
+
+pub spec fn judge_alike(order: Order, twin: Order, call: Call) -> Bool {
+  if call.channel is :written and call.paddle == order.paddle {
+    (call.amount <= order.maximum) == (call.amount <= twin.maximum)
+      and order.allows(call.amount) == twin.allows(call.amount)
+  }
 }
 
 pub spec fn both_cover(winner: Bid?, order: Order, twin: Order) -> Bool {

@@ -150,3 +150,54 @@ test "any four written bids end as they would if they were just compared" {
     expect lot.sold() == sealed_result(maximums, opening, reserve)
   }
 }
+
+// Paddles 8 and 9 are in the room, and the other rows are written.
+fn Auction.with_log(self, rows: [(Paddle, Amount)]) -> Auction {
+  calls = rows.map(((paddle, amount)) => {
+    Call { paddle, amount, channel: if paddle >= 8 { :room } else { :written } }
+  })
+
+  Auction { ..self, calls, is_logged: true }
+}
+
+test "the house adds nothing to a log until its rows run out" {
+  lot = auction([800]).with_log([(8, 500), (9, 600), (8, 600)])
+  expect lot.story() == "8:500 9:600 too_low 1:700"
+  expect lot.outcome().steps.map(step => step.is_call) == [true, true, true, false]
+  expect auction([800, 800]).with_log([]).outcome() == auction([800, 800]).outcome()
+}
+
+test "a written row is refused for the first reason that applies, and changes nothing" {
+  var lot = auction([900])
+  lot.book[0].budget_left = 800
+  expect lot.with_log([(1, 500), (1, 901), (1, 801), (1, 800), (8, 600), (1, 800), (1, 650)])
+      .story()
+    == "1:500 over_maximum over_budget already_leading 8:600 wrong_price wrong_price 1:700"
+}
+
+test "a written row may bid the asking price or a reserve above it" {
+  lot = auction([2000], reserve: 850)
+  expect lot.with_log([(8, 500), (1, 850)]).story() == "8:500 1:850"
+  expect lot.with_log([(1, 500), (8, 800), (1, 850)]).story() == "1:500 8:800 1:850"
+  expect lot.with_log([(8, each(850, 900)), (1, 850)]).story().contains("wrong_price")
+  expect lot.with_log([(1, 900)]).story() == "wrong_price 1:850"
+  expect lot.with_log([(1, 500), (1, 850)]).story() == "1:500 already_leading"
+}
+
+test "a written row may take over only from a later written bid" {
+  lot = auction([500, 500, 500])
+  expect lot.with_log([(3, 500), (2, 500)]).story() == "3:500 2:500 1:500"
+  expect lot.with_log([(2, 500), (3, 500)]).story() == "2:500 wrong_price 1:500"
+  expect lot.with_log([(8, 500), (1, 500)]).story() == "8:500 wrong_price"
+
+  // Her own bid in the room isn't a written one.
+  var in_person = lot.with_log([(3, 500), (1, 500)])
+  in_person.calls[0].channel = :room
+  expect in_person.story() == "3:500 wrong_price"
+}
+
+test "a log may use any client, and cost the winner more than the least that would win" {
+  expect auction([700, 2000]).sold() == (2, 800)
+  expect auction([2000, 700]).sold() == (1, 700)
+  expect auction([2000, 700]).with_log([(2, 500), (1, 600), (2, 700), (1, 800)]).sold() == (1, 800)
+}

@@ -14,9 +14,8 @@ pub fn explain_step(records: Sale, lot: Lot, played: PlayedLot, step: Step) -> T
     :refused(refusal) => "Refused: {explain_refusal(records, played, step, refusal)}."
   }
 
-  if step.bid.channel is not :written { return reason }
-  order = played.auction.book.first_where(each => each.paddle == step.bid.paddle)
-    else panic("the house only bids from its book")
+  if step.bid.channel is not :written or not step.is_taken() { return reason }
+  order = order_of(played, step.bid.paddle)
   if order.limit() >= played.auction.terms.asking(step.bid.amount) { return reason }
   "{reason} Their {limit_name(order)} of {records.money(order.limit())} allows no further step."
 }
@@ -61,6 +60,11 @@ pub fn order_status(played: PlayedLot, order: Order, standing: Bid?) -> Str {
   } else {
     "can bid"
   }
+}
+
+fn order_of(played: PlayedLot, paddle: Paddle) -> Order {
+  played.auction.book.first_where(order => order.paddle == paddle)
+    else panic("the house only bids from its book")
 }
 
 fn limit_name(order: Order) -> Str {
@@ -124,7 +128,11 @@ fn date_and_time(moment: Moment) -> Text {
 fn explain_refusal(records: Sale, played: PlayedLot, step: Step, refusal: Refusal) -> Text {
   match refusal {
     :already_leading => "they already hold the bid"
-    :too_low =>
+    :over_maximum => {
+      maximum = order_of(played, step.bid.paddle).maximum
+      "it's over their maximum of {records.money(maximum)}"
+    }
+    :too_low | :wrong_price =>
       "the asking price is {records.money(played.auction.terms.asking(step.before?.amount))}"
     :over_budget => {
       left = played.auction.budget_left(step.bid.paddle) else panic("there's a budget to be over")

@@ -130,6 +130,7 @@ fn Explainer.live(self, offer: Offer) -> Text {
     (:already_leading, some(price)) =>
       "you already held the bid, at {@money(price)}. That bid {fate}"
     (:already_leading, none) => panic("a leader has a standing bid")
+    (:over_maximum, _) | (:wrong_price, _) => panic("only a written row is refused for that")
     // The next bid may have been the reserve, so it's given no figure.
     (:too_low, some(price)) if offer.amount > price =>
       "it fell short of the next bid over the standing bid of {@money(price)}"

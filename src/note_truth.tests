@@ -201,7 +201,7 @@ test "each lost lot is in the note with its reason, and every sentence about it 
       var has_lost = false
       for at, lot in records.lots {
         (_, rest) = text.cut_text("Lot {lot.number}: {lot.title}\n")
-        paddles = lot.written.bids.map(bid => bid.paddle) + lot.live.map(bid => bid.paddle)
+        paddles = lot.written.bids.map(bid => bid.paddle) + lot.calls.map(bid => bid.paddle)
         expect (rest is not none)
           == (paddles.has(reader) and played[at].outcome.winner?.paddle != reader)
         (paragraph, _) = (rest else continue).cut('\n')

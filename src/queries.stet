@@ -41,7 +41,7 @@ pub fn audit(records: Sale, played: [PlayedLot]) -> Audit {
 pub fn parties(lot: Lot) -> List<Paddle> {
   claim every paddle: Paddle { result.has(paddle) == is_party(paddle, lot) }
 
-  var paddles = lot.written.bids.map(bid => bid.paddle) + lot.live.map(bid => bid.paddle)
+  var paddles = lot.written.bids.map(bid => bid.paddle) + lot.calls.map(bid => bid.paddle)
   if lot.recorded?.buyer() is some(buyer) { paddles.push(buyer) }
   paddles
 }

@@ -1,9 +1,9 @@
 // Small random sales, of three lots among paddles 1 to 4.
 import random
-import ./bidding { Paddle }
+import ./bidding { Bid, Paddle }
 import ./book { WrittenBid }
 import ./prices { Amount, Band, Increments }
-import ./sale { LiveBid, Lot, Sale }
+import ./sale { Lot, Sale }
 import ./samples
 
 pub const sales_per_test = 2000
@@ -50,7 +50,7 @@ fn some_lot(edit rng: random.Rng) -> Lot {
     received: Moment.epoch() + 1h * rng.below(3),
   })
 
-  live = List.filled_by(rng.below(6), _ => LiveBid {
+  live = List.filled_by(rng.below(6), _ => Bid {
     paddle: paddles[rng.below(4)],
     amount: some_amount(edit rng),
     channel: if rng.below(2) == 0 { :room } else { :telephone },
@@ -61,7 +61,7 @@ fn some_lot(edit rng: random.Rng) -> Lot {
     opening: 400 + 50 * rng.below(5),
     reserve: some_reserve(edit rng),
     written: samples.book_of(written),
-    live,
+    calls: live,
   }
 }
 

@@ -99,12 +99,13 @@ fn prepare(sale: Sale, lot: Lot, spent: Map<Paddle, Int>) -> Auction {
       maximum: bid.maximum,
       budget_left: budget_left(sale, spent, bid.paddle),
     }),
-    calls: lot.live.map(bid => Call {
+    calls: lot.calls.map(bid => Call {
       paddle: bid.paddle,
       amount: bid.amount,
       channel: bid.channel,
       budget_left: budget_left(sale, spent, bid.paddle),
     }),
+    is_logged: sale.has_log,
   }
 }
 
@@ -130,17 +131,18 @@ pub spec fn is_prepared(auction: Auction, sale: Sale, lot: Lot, earlier: [Played
   auction.terms.opening == lot.opening
     and auction.terms.reserve == lot.reserve
     and auction.terms.increments == sale.increments
+    and auction.is_logged == sale.has_log
     and auction.book.size == lot.written.bids.size
-    and auction.calls.size == lot.live.size
+    and auction.calls.size == lot.calls.size
     and (every at, order in auction.book {
       order.paddle == lot.written.bids[at].paddle
         and order.maximum == lot.written.bids[at].maximum
         and is_left(order.budget_left, sale, order.paddle, earlier)
     })
     and every at, call in auction.calls {
-      call.paddle == lot.live[at].paddle
-        and call.amount == lot.live[at].amount
-        and call.channel == lot.live[at].channel
+      call.paddle == lot.calls[at].paddle
+        and call.amount == lot.calls[at].amount
+        and call.channel == lot.calls[at].channel
         and is_left(call.budget_left, sale, call.paddle, earlier)
     }
 }

@@ -1,12 +1,10 @@
 // A sale's records, as the clerk loads them.
-import ./bidding { LiveChannel, Paddle }
+import ./bidding { Bid, Paddle }
 import ./book { Book }
 import ./prices { Amount, Increments }
 
 // `budget` is the most that they'll spend over the whole sale.
 pub data Bidder { name: Text, budget: Amount? = none }
-
-pub data LiveBid { paddle: Paddle, amount: Amount, channel: LiveChannel }
 
 // How a lot ended, according to the saleroom's own record.
 pub type Recorded = unsold | sold(buyer: Paddle, price: Amount)
@@ -25,16 +23,16 @@ pub data Lot {
   opening: Amount,
   reserve: Amount? = none,
   written: Book = Book(),
-  live: List<LiveBid> = [],    // These are in the order they were made.
+  calls: List<Bid> = [],       // The live bids or the log's rows, in the order made.
   recorded: Recorded? = none,  // Every lot of a sale has this, or none does.
 }
 
 pub fn Lot.has_bid_from(self, paddle: Paddle) -> Bool {
   claim result
     == ((any bid in @written.bids { bid.paddle == paddle })
-      or any bid in @live { bid.paddle == paddle })
+      or any bid in @calls { bid.paddle == paddle })
 
-  @written.has_bid_from(paddle) or @live.any(bid => bid.paddle == paddle)
+  @written.has_bid_from(paddle) or @calls.any(bid => bid.paddle == paddle)
 }
 
 pub data Sale {
@@ -44,6 +42,7 @@ pub data Sale {
   increments: Increments,
   bidders: Map<Paddle, Bidder>,
   lots: List<Lot>,
+  has_log: Bool = false,
 }
 
 pub fn Sale.has_results(self) -> Bool { @lots.first()?.recorded is not none }

@@ -1,8 +1,8 @@
 // Small sales for the tests. Lots open at 500 and rise by 100.
-import ./bidding { LiveChannel, Paddle }
+import ./bidding { Bid, Channel, Paddle }
 import ./book { Book, WrittenBid }
 import ./prices { Amount, Increments }
-import ./sale { Bidder, LiveBid, Lot, Recorded, Sale }
+import ./sale { Bidder, Lot, Recorded, Sale }
 
 // These have paddles 1 to 4.
 pub const names: List<Text> = ["Ann Ash", "Bo Birch", "Cy Cedar", "Di Dogwood"]
@@ -21,7 +21,7 @@ pub fn lot(
   written: [(Paddle, Amount)],
   live: [(Paddle, Amount)] = [],
   reserve: Amount? = none,
-  channel: LiveChannel = :room,
+  channel: Channel = :room,
 ) -> Lot {
   Lot {
     number: "",
@@ -33,7 +33,7 @@ pub fn lot(
       maximum: written[at].1,
       received: Moment.epoch() + 1h * at,
     })),
-    live: live.map(((paddle, amount)) => LiveBid { paddle, amount, channel }),
+    calls: live.map(((paddle, amount)) => Bid { paddle, amount, channel }),
   }
 }
 

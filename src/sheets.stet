@@ -1,10 +1,10 @@
 // Reads a sale from its CSV files, and refuses one whose records don't fit together.
 import csv
 import time
-import ./bidding { LiveChannel, Paddle }
+import ./bidding { Bid, Channel, Paddle }
 import ./book { WrittenBid }
 import ./prices { Amount, Band, Increments }
-import ./sale { Bidder, LiveBid, Lot, Recorded, Sale }
+import ./sale { Bidder, Lot, Recorded, Sale }
 
 pub type Sheet = sale | increments | bidders | lots | written | live | results
 
@@ -174,13 +174,13 @@ fn add_live(edit lots: Map<Text, Lot>, bidders: Map<Paddle, Bidder>, text: Str) 
   each_row<LiveRow>(:live, text, row => {
     edit lot = lots.get(row.lot) else fail unknown_lot(row.lot)
     check_paddle(bidders, row.paddle)
-    channel: LiveChannel = match row.via.lower_ascii() {
+    channel: Channel = match row.via.lower_ascii() {
       "room" => :room
       "telephone" => :telephone
       else => fail BadRow { message: "via must be room or telephone" }
     }
 
-    lot.live.push(LiveBid { paddle: row.paddle, amount: row.amount, channel })
+    lot.calls.push(Bid { paddle: row.paddle, amount: row.amount, channel })
   })
 }
 

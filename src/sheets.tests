@@ -43,9 +43,9 @@ test "a sale is read with its lots and live bids in the order listed" {
   expect loaded.budget_of(1) == 2000 and loaded.budget_of(2) is none
   expect loaded.lots.map(lot => (lot.opening, lot.reserve)) == [(500, 800), (100, none)]
   expect loaded.lots[0].written.bids.map(bid => (bid.paddle, bid.maximum)) == [(1, 900)]
-  expect loaded.lots[0].live == [
-    LiveBid { paddle: 2, amount: 850, channel: :telephone },
-    LiveBid { paddle: 3, amount: 600, channel: :room },
+  expect loaded.lots[0].calls == [
+    Bid { paddle: 2, amount: 850, channel: :telephone },
+    Bid { paddle: 3, amount: 600, channel: :room },
   ]
 }
 
@@ -60,7 +60,7 @@ test "written bids go by the time they arrived, and then by their rows" {
 test "a spreadsheet's export is read" {
   loaded =
     with_file(:live, "\u{feff}Via, Lot ,Paddle,Amount,Clerk\r\nroom, 2 ,1,100,JB\r\n,,,,\r\n")
-  expect loaded.lots[1].live == [LiveBid { paddle: 1, amount: 100, channel: :room }]
+  expect loaded.lots[1].calls == [Bid { paddle: 1, amount: 100, channel: :room }]
 }
 
 test "a file without its headings is refused" {
