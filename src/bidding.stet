@@ -75,7 +75,7 @@ fn leads(paddle: Paddle, standing: Bid?) -> Bool { standing is some(bid) and bid
 
 // Two written bids take turns, so the later one can land on the last price that both can pay. The
 // earlier one then takes over at that price.
-pub fn Auction.priority_step(self, standing: Bid) -> Step? {
+fn Auction.priority_step(self, standing: Bid) -> Step? {
   if standing.channel is not :written { return none }
   earliest = try @book.first_where(order => order.limit() >= standing.amount)
   if earliest.paddle == standing.paddle { return none }

@@ -1,7 +1,7 @@
 // Explains each price step to the clerk. It names people and their limits, so none of it may go
 // into a note.
 import time
-import ./bidding { Bid, Order, Paddle, Refusal, Step }
+import ./bidding { Order, Paddle, Refusal, Step }
 import ./queries { Reason }
 import ./replay { PlayedLot }
 import ./sale { Lot, Recorded, Sale }
@@ -43,14 +43,17 @@ pub fn explain_result(records: Sale, recorded: Recorded) -> Text {
   }
 }
 
-pub table explain_query(reason: Reason) -> Str { :differs => "the replay differs from the result" }
+pub table explain_query(reason: Reason) -> Str {
+  :differs     => "the replay differs from the result"
+  :refused_row => "a written row was refused"
+  :left_unsold => "it's left unsold, although a written bid covered the opening price and the reserve"
+}
 
-// Says in a word or two where a written bid is while `standing` stands.
-pub fn order_status(played: PlayedLot, order: Order, standing: Bid?) -> Str {
+// Says in a word or two where a written bid is after this many steps.
+pub fn order_status(played: PlayedLot, order: Order, steps_done: Size) -> Str {
+  standing = played.outcome.standing(steps_done)
   if standing?.paddle == order.paddle { return "leading" }
-  if standing is some(bid) and played.auction.priority_step(bid)?.bid.paddle == order.paddle {
-    return "can match"
-  }
+  if takes_over(order.paddle, played.outcome.steps[steps_done..]) { return "can match" }
 
   asking = played.auction.terms.asking(standing?.amount)
   if order.maximum < asking {
@@ -60,6 +63,16 @@ pub fn order_status(played: PlayedLot, order: Order, standing: Bid?) -> Str {
   } else {
     "can bid"
   }
+}
+
+// Whether this client takes over before the price rises. In a log, refused rows and other takeovers
+// may come first.
+fn takes_over(paddle: Paddle, to_come: [Step]) -> Bool {
+  next = to_come.first_where(step => {
+    step.is_taken() and (step.bid.paddle == paddle or step.move is not :priority)
+  })
+
+  next is some(step) and step.move is :priority
 }
 
 fn order_of(played: PlayedLot, paddle: Paddle) -> Order {

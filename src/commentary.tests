@@ -1,6 +1,6 @@
 import ./prices
-import ./random_sales { random_sale, sales_per_test }
-import ./samples { sale_of }
+import ./random_sales { random_sale, random_sale_with_log, sales_per_test }
+import ./samples { logged, sale_of, sale_with_log }
 
 // What's said of each step of a lot, and then of the hammer.
 fn said(lot: Lot, budgets: [(Paddle, prices.Amount)] = []) -> List<Text> {
@@ -92,6 +92,19 @@ test "each refusal has its reason" {
   ]
 }
 
+test "each refusal of a written row has its reason" {
+  lot = logged([(1, 900)], [(1, 500), (1, 1000), (1, 900), (1, 600), (3, 600), (1, 800)])
+  records = sale_with_log([lot], [(1, 800)])
+  played = replay.play(records)[0]
+  refused = played.outcome.steps.filter(step => not step.is_taken())
+  expect refused.map(step => explain_step(records, lot, played, step)) == [
+    "Refused: it's over their maximum of £900.",
+    "Refused: their remaining budget is £800.",
+    "Refused: they already hold the bid.",
+    "Refused: the asking price is £700.",
+  ]
+}
+
 test "an unsold lot says what it fell short of" {
   expect said(samples.lot([])) == ["Not sold. No bid was taken at the opening price of £500."]
   expect said(samples.lot([(1, 700)], reserve: 800))[1]
@@ -101,19 +114,24 @@ test "an unsold lot says what it fell short of" {
 test "a written bid's status says what has stopped it" {
   played =
     replay.play(sale_of([samples.lot([(1, 900), (2, 550), (3, 900), (4, 900)])], [(3, 550)]))[0]
-  statuses =
-    played.auction.book.map(order => order_status(played, order, played.outcome.standing(1)))
+  statuses = played.auction.book.map(order => order_status(played, order, 1))
   expect statuses == ["leading", "out: max", "out: budget", "can bid"]
 }
 
 test "an earlier bid that's about to take over at its maximum isn't shown as out" {
   played = replay.play(sale_of([samples.lot([(1, 600), (2, 600)])]))[0]
   expect played.outcome.winner?.paddle == 1
-  expect order_status(played, played.auction.book[0], played.outcome.standing(2)) == "can match"
+  expect order_status(played, played.auction.book[0], 2) == "can match"
+}
+
+test "with a log, an earlier bid can match only if it goes on to take over" {
+  (next, status) = each(((1, 500), "can match"), ((3, 500), "can match"), ((3, 600), "out: max"))
+  played = replay.play(sale_with_log([logged([(1, 500), (2, 500)], [(2, 500), next])]))[0]
+  expect order_status(played, played.auction.book[0], 1) == status
 }
 
 fn house_bids_for(paddle: Paddle, steps: [Step]) -> Bool {
-  steps.any(step => step.bid.paddle == paddle and step.bid.channel is :written)
+  steps.any(step => step.bid.paddle == paddle and step.bid.channel is :written and step.is_taken())
 }
 
 // Whether the records and the rest of the lot bear out a status that's shown after `done` steps.
@@ -129,6 +147,9 @@ fn is_borne_out(status: Str, played: PlayedLot, order: Order, done: Size) -> Boo
     "out: max" => is_finished and order.maximum < asking
     "out: budget" => is_finished and left < asking <= order.maximum
     "can bid" => asking <= min(order.maximum, left)
+    "can match" if played.auction.is_logged => to_come.any(step => {
+      step.is_taken() and step.bid.paddle == order.paddle and step.bid.amount == standing?.amount
+    })
     "can match" => to_come.first() is some(next)
       and next.bid.paddle == order.paddle
       and next.bid.amount == standing?.amount
@@ -137,13 +158,14 @@ fn is_borne_out(status: Str, played: PlayedLot, order: Order, done: Size) -> Boo
 }
 
 test "what the screen says of a written bid is borne out by the rest of the lot" {
+  has_log = each(false, true)
   for seed in 0..sales_per_test {
-    records = random_sale(seed)
+    records = if has_log { random_sale_with_log(seed) } else { random_sale(seed) }
     for at, played in replay.play(records) {
       steps = played.outcome.steps
       for done in 0..=steps.size {
         for order in played.auction.book {
-          status = order_status(played, order, played.outcome.standing(done))
+          status = order_status(played, order, done)
           expect (seed, status, is_borne_out(status, played, order, done)) == (seed, status, true)
         }
       }

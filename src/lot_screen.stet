@@ -55,7 +55,7 @@ fn book(edit state: App) {
   lot = records.lots[state.lot_at]
   played = state.played[state.lot_at]
   orders = played.auction.book
-  standing = played.outcome.standing(state.steps_shown())
+  steps_shown = state.steps_shown()
   reserve: Text = if lot.reserve is some(price) {
     "Reserve {records.money(price)}"
   } else {
@@ -81,7 +81,7 @@ fn book(edit state: App) {
           0 => records.name_of(order.paddle)
           1 => records.money(order.maximum)
           2 => if order.budget_left is some(left) { records.money(left) } else { "-" }
-          else => commentary.order_status(played, order, standing)
+          else => commentary.order_status(played, order, steps_shown)
         }
 
         ui.label(cell, align: book_columns[column].align)
@@ -117,8 +117,9 @@ fn bidding_so_far(state: App) {
 }
 
 fn show_step(records: Sale, lot: Lot, played: PlayedLot, step: Step) {
+  mark = if records.has_log and not step.is_call { ", not in the log" } else { "" }
   ui.text(
-    "{records.money(step.bid.amount)}  {records.name_of(step.bid.paddle)} ({step.bid.channel.name})",
+    "{records.money(step.bid.amount)}  {records.name_of(step.bid.paddle)} ({step.bid.channel.name}){mark}",
     style: if step.is_taken() { Style { bold: true } } else { Style { color: :red } },
   )
   ui.column(padding: (2, 0), () => ui.text(commentary.explain_step(records, lot, played, step)))

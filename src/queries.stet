@@ -3,7 +3,10 @@ import ./bidding { Paddle }
 import ./replay { PlayedLot }
 import ./sale { Lot, Recorded, Sale }
 
-pub type Reason = differs
+pub type Reason =
+  | differs      // The buyer, the price or whether it sold isn't as recorded.
+  | refused_row  // One of the log's written rows was refused.
+  | left_unsold  // It's unsold, although a written bid could have bought it.
 
 // A lot is known here by its position in the sale.
 pub data Audit {
@@ -48,6 +51,11 @@ pub fn parties(lot: Lot) -> List<Paddle> {
 
 fn reasons_to_query(lot: Lot, played: PlayedLot) -> List<Reason> {
   claim result.is_empty() == not is_queried(lot, played)
+  claim if lot.recorded is some(recorded) {
+    result.has(:differs) == not agrees(played, recorded)
+      and result.has(:refused_row) == has_refused_row(played)
+      and result.has(:left_unsold) == is_left_unsold(lot, played)
+  }
 
   recorded = lot.recorded else return []
   replayed: Recorded = if played.outcome.winner is some(bid) {
@@ -58,13 +66,33 @@ fn reasons_to_query(lot: Lot, played: PlayedLot) -> List<Reason> {
 
   var reasons = List<Reason>()
   if replayed != recorded { reasons.push(:differs) }
+  if played.outcome.steps.any(step => step.bid.channel is :written and not step.is_taken()) {
+    reasons.push(:refused_row)
+  }
+
+  least = max(lot.opening, lot.reserve else 0)
+  if replayed is :unsold and played.auction.book.any(order => order.limit() >= least) {
+    reasons.push(:left_unsold)
+  }
+
   reasons
 }
 
 // The rules, as the claims above use them.
 
 pub spec fn is_queried(lot: Lot, played: PlayedLot) -> Bool {
-  lot.recorded is some(recorded) and not agrees(played, recorded)
+  lot.recorded is some(recorded)
+    and (not agrees(played, recorded) or has_refused_row(played) or is_left_unsold(lot, played))
+}
+
+pub spec fn has_refused_row(played: PlayedLot) -> Bool {
+  any step in played.outcome.steps { step.bid.channel is :written and step.move is :refused(_) }
+}
+
+pub spec fn is_left_unsold(lot: Lot, played: PlayedLot) -> Bool {
+  played.outcome.winner is none and any order in played.auction.book {
+    order.allows(lot.opening) and order.allows(lot.reserve else 0)
+  }
 }
 
 pub spec fn is_party(paddle: Paddle, lot: Lot) -> Bool {

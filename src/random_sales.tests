@@ -3,7 +3,8 @@ import random
 import ./bidding { Bid, Paddle }
 import ./book { WrittenBid }
 import ./prices { Amount, Band, Increments }
-import ./sale { Lot, Sale }
+import ./replay
+import ./sale { Lot, Recorded, Sale }
 import ./samples
 
 pub const sales_per_test = 2000
@@ -70,5 +71,54 @@ pub fn random_sale(seed: Int) -> Sale {
   var records = samples.sale_of(List.filled_by(3, _ => some_lot(edit rng)))
   records.increments = some_increments(edit rng)
   for _, edit bidder in records.bidders { bidder.budget = some_budget(edit rng) }
+  records
+}
+
+// A row that may come next in the log of the last lot. Most are at a right price.
+fn some_row(edit rng: random.Rng, records: Sale) -> Bid {
+  lot = records.lots[records.lots.size - 1]
+  played = replay.play(records)[records.lots.size - 1]
+  standing = played.outcome.standing(lot.calls.size)?.amount
+  amount: Amount = match rng.below(8) {
+    0 => some_amount(edit rng)
+    1 => lot.reserve else lot.opening
+    2 | 3 => standing else lot.opening
+    else => played.auction.terms.asking(standing)
+  }
+
+  if rng.below(5) < 3 and rng.choice(lot.written.bids) is some(client) {
+    return Bid { paddle: client.paddle, amount, channel: :written }
+  }
+
+  Bid {
+    paddle: 1 + rng.below(4),
+    amount,
+    channel: if rng.below(2) == 0 { :room } else { :telephone },
+  }
+}
+
+// Few written rows are refused and few results differ, so that many notes aren't held.
+pub fn random_sale_with_log(seed: Int) -> Sale {
+  var rng = random.new(-1 - seed), records = Sale { ..random_sale(seed), has_log: true }
+  for at, lot in replace(edit records.lots, []) {
+    records.lots.push(Lot { ..lot, calls: [] })
+    for _ in 0..rng.below(14) {
+      row = some_row(edit rng, records)
+      records.lots[at].calls.push(row)
+      is_taken = replay.play(records)[at].outcome.steps[records.lots[at].calls.size - 1].is_taken()
+      if row.channel is :written and not is_taken and rng.below(30) > 0 {
+        _ = records.lots[at].calls.pop()
+      }
+    }
+
+    winner = replay.play(records)[at].outcome.winner
+    records.lots[at].recorded = match (rng.below(40), winner) {
+      (0, _) => Recorded.sold(1 + rng.below(4), winner?.amount else lot.opening)
+      (1, some(bid)) => Recorded.sold(bid.paddle, some_amount(edit rng))
+      (2, _) | (_, none) => Recorded.unsold
+      (_, some(bid)) => Recorded.sold(bid.paddle, bid.amount)
+    }
+  }
+
   records
 }

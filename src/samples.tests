@@ -37,6 +37,20 @@ pub fn lot(
   }
 }
 
+// In the log, Ann's and Bo's rows are written, and Cy's and Di's are from the room.
+pub fn logged(
+  written: [(Paddle, Amount)],
+  rows: [(Paddle, Amount)],
+  reserve: Amount? = none,
+) -> Lot {
+  var made = lot(written, rows, reserve)
+  for edit row in made.calls {
+    if row.paddle <= 2 { row.channel = :written }
+  }
+
+  made
+}
+
 pub fn sold(take lot: Lot, buyer: Paddle, price: Amount) -> Lot {
   Lot { ..lot, recorded: Recorded.sold(buyer, price) }
 }
@@ -56,4 +70,8 @@ pub fn sale_of(lots: [Lot], budgets: [(Paddle, Amount)] = []) -> Sale {
     bidders,
     lots: List.filled_by(lots.size, at => Lot { ..lots[at], number: "{at + 1}" }),
   }
+}
+
+pub fn sale_with_log(lots: [Lot], budgets: [(Paddle, Amount)] = []) -> Sale {
+  Sale { ..sale_of(lots, budgets), has_log: true }
 }

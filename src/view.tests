@@ -1,7 +1,7 @@
 // A Session runs the view with no terminal.
 import system { FakeDisk }
 import ./sale { Sale }
-import ./samples { lot, sale_of, sold, unsold }
+import ./samples { logged, lot, sale_of, sale_with_log, sold, unsold }
 
 with Fs, Disk, FileInfo, FileControl = FakeDisk.new()
 
@@ -130,6 +130,21 @@ test "the hammer shows the recorded result, and why the lot is queried" {
   agreed = screen_of(queried_sale(), "/4\r\r")
   expect agreed.contains("Recorded result: not sold.") and not agreed.contains("Queried")
   expect not screen_of(queried_sale(), " ").contains("Recorded")
+}
+
+test "the hammer has room for all three reasons, below a long book" {
+  stuck = logged([(1, 900), (2, 400), (3, 400), (4, 400)], [(1, 500), (1, 800)], reserve: 800)
+  screen = screen_of(sale_with_log([sold(stuck, 1, 800)]), "c")
+  expect ["Not sold.", "Recorded result", "differs", "row was refused", "left unsold"].all(
+    words => screen.contains(words)
+  )
+}
+
+test "only the steps that the house adds to a log are marked" {
+  screen = screen_of(sale_with_log([sold(logged([(1, 900)], [(1, 500), (3, 600)]), 1, 700)]), "\r")
+  expect screen.contains("£700  Ann Ash (written), not in the log") and screen.count("the log") == 1
+  expect screen_of(sale_with_log([sold(lot([(1, 900)]), 1, 500)]), " ").contains("not in the log")
+  expect not screen_of(queried_sale(), "\r").contains("the log")
 }
 
 test "c goes to the next queried lot's hammer, and wraps round" {
