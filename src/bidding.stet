@@ -71,6 +71,11 @@ pub fn Outcome.standing(self, steps_done: Size) -> Bid? {
   (try @steps[..steps_done].last()).after()
 }
 
+// Who held the bid just before the last one that was taken.
+pub fn Outcome.underbidder(self) -> Paddle? {
+  @steps.last_where(step => step.is_taken())?.before?.paddle
+}
+
 fn leads(paddle: Paddle, standing: Bid?) -> Bool { standing is some(bid) and bid.paddle == paddle }
 
 // Two written bids take turns, so the later one can land on the last price that both can pay. The

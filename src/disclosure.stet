@@ -20,6 +20,9 @@ pub data Loss {
   maximum: Amount?,
   budget_left: Int?,
   offers: List<Offer>,
+  // A live bid won at a price that their written bid could pay, and they didn't hold the bid just
+  // before it. That happens only with a log.
+  was_passed_over: Bool = false,
 }
 
 pub data Purchase { number: Text, title: Text, price: Amount }
@@ -96,6 +99,7 @@ fn loss_for(paddle: Paddle, lot: Lot, played: PlayedLot) -> Loss {
   claim is_true_loss(result, paddle, lot, played)
 
   auction = played.auction
+  own = auction.book.first_where(order => order.paddle == paddle)
   Loss {
     number: lot.number,
     title: lot.title,
@@ -103,9 +107,14 @@ fn loss_for(paddle: Paddle, lot: Lot, played: PlayedLot) -> Loss {
     hammer: played.outcome.winner.map(bid => {
       Hammer { price: bid.amount, channel: bid.channel, next: auction.terms.asking(bid.amount) }
     }),
-    maximum: auction.book.first_where(order => order.paddle == paddle)?.maximum,
+    maximum: own?.maximum,
     budget_left: auction.budget_left(paddle),
     offers: played.outcome.steps.filter_map(step => offer_by(paddle, step)),
+    was_passed_over: played.outcome.winner is some(bid)
+      and bid.channel is not :written
+      and own is some(order)
+      and order.limit() >= bid.amount
+      and played.outcome.underbidder() != paddle,
   }
 }
 
@@ -155,6 +164,15 @@ pub spec fn is_true_loss(loss: Loss, paddle: Paddle, lot: Lot, played: PlayedLot
     and loss.maximum == played.auction.book.first_where(order => order.paddle == paddle)?.maximum
     and loss.budget_left == played.auction.budget_left(paddle)
     and are_offers(loss.offers, paddle, played.outcome.steps)
+    and loss.was_passed_over == is_passed_over(paddle, played)
+}
+
+pub spec fn is_passed_over(paddle: Paddle, played: PlayedLot) -> Bool {
+  winner = played.outcome.winner else return false
+  own = played.auction.book.first_where(order => order.paddle == paddle) else return false
+  winner.channel is not :written
+    and own.allows(winner.amount)
+    and played.outcome.underbidder() != paddle
 }
 
 // Which of the first `count` lots this bidder bid on and didn't get.

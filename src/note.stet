@@ -102,6 +102,8 @@ fn Explainer.who_was_first(self, hammer: Hammer) -> Text {
   price = @money(hammer.price)
   if hammer.channel is :written {
     "Another written bid was also good for {price}, and it had priority because it was in our book before yours."
+  } else if @loss.was_passed_over {
+    "Someone offered {price} {manner(hammer.channel)} first, and the first to bid an amount holds it."
   } else {
     "You held the bid until someone offered {price} {manner(hammer.channel)}, and the first to bid an amount holds it."
   }
@@ -127,6 +129,8 @@ fn Explainer.live(self, offer: Offer) -> Text {
       left = @loss.budget_left else panic("there's a budget to be over")
       "only {@money(left)} of your budget was available"
     }
+    // With a log, an offer can be heard before an earlier written bid has taken over.
+    (:already_leading, some(price)) if @loss.hammer?.price == price => "you already held the bid, at {@money(price)}. That bid gave way to an earlier written bid for the same amount"
     (:already_leading, some(price)) =>
       "you already held the bid, at {@money(price)}. That bid {fate}"
     (:already_leading, none) => panic("a leader has a standing bid")

@@ -1,6 +1,6 @@
 import ./replay
 import ./sale { Lot }
-import ./samples { lot, sale_of }
+import ./samples { logged, lot, sale_of, sale_with_log }
 
 fn anns_account(lots: [Lot], budget: prices.Amount? = none) -> Account {
   var records = sale_of(lots)
@@ -108,4 +108,25 @@ test "a price that's also the reserve reads like any other price" {
   at_reserve = told(lot([(2, 2000), (1, 600)], reserve: 850))
   expect at_reserve == "It sold for £850. That is above your written maximum of £600."
   expect at_reserve == told(lot([(1, 600)], [(2, 850)]))
+}
+
+fn told_with_log(reader: bidding.Paddle, lost: Lot) -> Text {
+  records = sale_with_log([lost])
+  explain(disclosure.account_for(reader, records, replay.play(records)).losses[0], "£")
+}
+
+test "she's told that she held the bid only if she did, just before the winning one" {
+  expect told_with_log(1, logged([(1, 700)], [(3, 500), (1, 600), (4, 600), (4, 700)]))
+    .contains("You held the bid until someone offered £700 in the room, and")
+  var passed_over = logged([(1, 700)], [(1, 500), (3, 600), (4, 700)])
+  passed_over.calls[2].channel = :telephone
+  expect told_with_log(1, passed_over).contains("Someone offered £700 by telephone first, and")
+}
+
+test "a bid that an earlier written bid took over from isn't said to have been outbid" {
+  var tied = logged([(1, 500), (2, 500)], [(2, 500), (2, 600), (1, 500)])
+  tied.calls[1].channel = :room
+  expect told_with_log(2, tied).ends_with(
+    "you already held the bid, at £500. That bid gave way to an earlier written bid for the same amount."
+  )
 }

@@ -3,7 +3,8 @@
 import ./bidding { Bid, Paddle, Step }
 import ./disclosure
 import ./note
-import ./random_sales { random_sale, sales_per_test }
+import ./queries
+import ./random_sales { random_sale, random_sale_with_log, sales_per_test }
 import ./replay { PlayedLot }
 import ./sale { Lot, Sale }
 
@@ -79,6 +80,7 @@ fn Facts.about_maximum(self, maximum: Int) -> List<Statement> {
     + "which is more than we could bid for you."
   is_tie = @winner is not none and price <= limit < @one_step_over(price)
   did_hold = is_tie and @steps.last_where(step => step.is_taken())?.before?.paddle == @reader
+  was_first = "Someone offered {pounds(price)}"
   held = "You held the bid until someone offered {pounds(price)}"
   first = "and the first to bid an amount holds it. {next}"
   reasons: List<Statement> = [
@@ -92,6 +94,14 @@ fn Facts.about_maximum(self, maximum: Int) -> List<Statement> {
     ),
     ("{held} in the room, {first}", did_hold and @winner?.channel == :room),
     ("{held} by telephone, {first}", did_hold and @winner?.channel == :telephone),
+    (
+      "{was_first} in the room first, {first}",
+      is_tie and not did_hold and @winner?.channel == :room,
+    ),
+    (
+      "{was_first} by telephone first, {first}",
+      is_tie and not did_hold and @winner?.channel == :telephone,
+    ),
   ]
 
   var statements: List<Statement> = [
@@ -132,6 +142,10 @@ fn Facts.about_offer(self, step: Step) -> List<Statement> {
       was_refused and amount > @left,
     ),
     ("{held} was later outbid.", did_hold and stood < price),
+    (
+      "{held} gave way to an earlier written bid for the same amount.",
+      did_hold and stood == price and @lost_to_earlier_bid(),
+    ),
     ("{held} was below the seller's reserve.", did_hold and @missed_reserve(stood)),
     (
       "{refused} it fell short of the next bid over the standing bid of {pounds(stood)}.",
@@ -192,11 +206,14 @@ fn Facts.faults(self, paragraph: Str, edit times_said: Map<(Topic, Int), Int>) -
 }
 
 test "each lost lot is in the note with its reason, and every sentence about it is true" {
+  has_log = each(false, true)
   var times_said = Map<(Topic, Int), Int>()
   for seed in 0..sales_per_test {
-    records = random_sale(seed)
+    records = if has_log { random_sale_with_log(seed) } else { random_sale(seed) }
     played = replay.play(records)
+    held = queries.audit(records, played).held
     for reader in 1..=4 {
+      if held.has(reader) { continue }
       text = note.draft(disclosure.account_for(reader, records, played))
       var has_lost = false
       for at, lot in records.lots {
@@ -214,8 +231,9 @@ test "each lost lot is in the note with its reason, and every sentence about it 
     }
   }
 
-  // The sales are varied enough to call for every sentence.
-  expect times_said.size == 18 and times_said.all((_, count) => count > 0)
+  // The sales are varied enough to call for every sentence, though three are only said with a log.
+  expect times_said.size == 21
+  expect times_said.count((_, count) => count > 0) == if has_log { 21 } else { 18 }
 }
 
 test "a note lists just the lots that its reader bought, at their prices" {

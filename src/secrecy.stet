@@ -56,8 +56,14 @@ pub spec fn differ_only_in_unspent(a: [PlayedLot], b: [PlayedLot]) -> Bool {
   }
 }
 
+// With a log, that includes whether the reader held the bid just before the last one.
 pub spec fn witnesses_same(reader: Paddle, a: [PlayedLot], b: [PlayedLot]) -> Bool {
-  a.size == b.size and every at, lot in a { looks_same(reader, lot.outcome, b[at].outcome) }
+  a.size == b.size and every at, lot in a {
+    looks_same(reader, lot.outcome, b[at].outcome)
+      and if lot.auction.is_logged or b[at].auction.is_logged {
+        (lot.outcome.underbidder() == reader) == (b[at].outcome.underbidder() == reader)
+      }
+  }
 }
 
 pub spec fn is_replay(played: [PlayedLot], records: Sale) -> Bool {

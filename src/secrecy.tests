@@ -3,7 +3,7 @@ import random
 import ./bidding { Paddle }
 import ./disclosure
 import ./note
-import ./random_sales { random_sale, sales_per_test }
+import ./random_sales { random_sale, random_sale_with_log, sales_per_test }
 import ./replay
 import ./sale { Sale }
 import ./samples
@@ -14,8 +14,9 @@ fn note_to(paddle: Paddle, records: Sale) -> Text {
 }
 
 test "a note doesn't change if everyone else is renamed" {
+  has_log = each(false, true)
   for seed in 0..sales_per_test {
-    records = random_sale(seed)
+    records = if has_log { random_sale_with_log(seed) } else { random_sale(seed) }
     reader = 1 + seed % 4
     var renamed = copy records
     for paddle, edit bidder in renamed.bidders {
@@ -50,6 +51,7 @@ test "nobody else's note changes if an unspent maximum is raised" {
 }
 
 // What the reader saw for themselves: how each lot ended, and how their live bids were answered.
+// With a log, they also saw whether they held the bid just before the last one.
 fn witnessed(reader: Paddle, records: Sale) -> Text {
   var seen = ""
   for played in replay.play(records) {
@@ -63,6 +65,7 @@ fn witnessed(reader: Paddle, records: Sale) -> Text {
       seen.add("sold {bid.amount} {bid.channel} {bid.paddle == reader}")
     }
 
+    if records.has_log { seen.add(" {played.outcome.underbidder() == reader}") }
     seen.add("\n")
   }
 
@@ -87,9 +90,10 @@ fn redraw(secret: Secret, edit records: Sale, owner: Paddle, edit rng: random.Rn
 
 test "a note tells no more of a reserve, a budget or a maximum than its reader witnessed" {
   secret = each(Secret.all)
+  has_log = each(false, true)
   var compared = 0
   for seed in 0..sales_per_test {
-    records = random_sale(seed)
+    records = if has_log { random_sale_with_log(seed) } else { random_sale(seed) }
     var rng = random.new(-1 - seed)
     for reader in 1..=4 {
       var changed = copy records
@@ -110,13 +114,16 @@ fn sale_with_unspent(secret: prices.Amount, way: Int) -> Sale {
     1 => samples.sale_of([samples.lot([(1, 700), (2, secret)])])
     2 => samples.sale_of([samples.lot([(2, secret)], [(1, 550), (3, 9000)])])
     3 => samples.sale_of([samples.lot([(2, secret), (1, 700), (3, 900)])], [(2, 600)])
+    4 => samples.sale_with_log([
+      samples.logged([(1, 700), (2, secret)], [(3, 500), (2, 600), (1, 700), (2, 800)]),
+    ])
     else => samples.sale_of([samples.lot([(2, 9000), (1, 800)])], [(2, secret)])
   }
 }
 
 // The proof would say little if few sales met its conditions.
 test "the proof covers a limit that won, was jumped over or was held back" {
-  way = each(0..5)
+  way = each(0..6)
   (a, b) = (sale_with_unspent(800, way), sale_with_unspent(7777, way))
   claim has_same_catalogue(a, b) and has_same_affairs(1, a, b)
   claim differ_only_in_unspent(play(a), play(b))
