@@ -58,6 +58,64 @@ test "a mistake is reported with its file and line" {
   expect main() == 1 and Log.lines == ["lotwon: live.csv, line 2: paddle 99 isn't in bidders.csv"]
 }
 
+// Ann's written bid of £800 loses to Cy's £900 in the room.
+const logged_files: List<(Text, Text)> = [
+  ("increments.csv", "from,step\n0,100\n"),
+  ("bidders.csv", "paddle,name,budget\n1,Ann,\n2,Bob,\n3,Cy,\n4,Dee,\n"),
+  ("lots.csv", "lot,title,opening,reserve\n1,Harbour,500,\n"),
+  ("written.csv", "lot,paddle,maximum,received\n1,1,800,2026-12-01 09:15\n"),
+  (
+    "log.csv",
+    "lot,paddle,amount,via\n1,3,500,room\n1,1,600,written\n1,3,700,room\n1,1,800,written\n1,3,900,room\n",
+  ),
+  ("results.csv", "lot,paddle,price\n1,3,900\n"),
+]
+
+fn save_logged_sale() {
+  io.remove("sale/live.csv")
+  for (name, text) in logged_files { io.save("sale/{name}", text) }
+}
+
+test "a sale with a log and results is opened" {
+  run_as_written()
+  save_logged_sale()
+  Stdin.after(1s, "q")
+  expect main() == 0 and Stdout.out.contains("All lots agree")
+}
+
+test "a mistake in the log or the results names its file, and any line" {
+  run_as_written()
+  save_logged_sale()
+  complaint = match each(0..6) {
+    0 => {
+      io.save("sale/live.csv", "lot,paddle,amount,via\n")
+      "log.csv: a sale can't have both this and live.csv"
+    }
+    1 => {
+      io.remove("sale/results.csv")
+      "log.csv: a sale with a log needs results.csv too"
+    }
+    2 => {
+      io.save("sale/results.csv", "lot,paddle,price\n")
+      "results.csv: lot 1 has no result"
+    }
+    3 => {
+      io.append_lines("sale/results.csv", "1,3,900\n")
+      "results.csv, line 3: lot 1 is listed twice"
+    }
+    4 => {
+      io.save("sale/results.csv", "lot,paddle,price\n1,3,\n")
+      "results.csv, line 2: paddle and price must both be given, or both be empty"
+    }
+    else => {
+      io.append_lines("sale/log.csv", "1,2,1000,written\n")
+      "log.csv, line 7: paddle 2 has no written bid on lot 1"
+    }
+  }
+
+  expect main() == 1 and Log.lines == ["lotwon: {complaint}"]
+}
+
 test "a wrong command line exits with 2" {
   Env.arguments = []
   expect main() == 2

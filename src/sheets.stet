@@ -6,7 +6,7 @@ import ./book { WrittenBid }
 import ./prices { Amount, Band, Increments }
 import ./sale { Bidder, Lot, Recorded, Sale }
 
-pub type Sheet = sale | increments | bidders | lots | written | live | results
+pub type Sheet = sale | increments | bidders | lots | written | live | log | results
 
 pub fn Sheet.file_name(self) -> Text { "{@name}.csv" }
 
@@ -27,7 +27,7 @@ data IncrementRow is csv.Csv { from: Int, step: Amount }
 data BidderRow is csv.Csv { paddle: Paddle, name: Words, budget: Amount? }
 data LotRow is csv.Csv { lot: Words, title: Words, opening: Amount, reserve: Amount? }
 data WrittenRow is csv.Csv { lot: Words, paddle: Paddle, maximum: Amount, received: Text }
-data LiveRow is csv.Csv { lot: Words, paddle: Paddle, amount: Amount, via: Text }
+data CallRow is csv.Csv { lot: Words, paddle: Paddle, amount: Amount, via: Text }
 data ResultRow is csv.Csv { lot: Words, paddle: Paddle?, price: Amount? }
 
 // What's wrong with the row that's being read.
@@ -39,8 +39,18 @@ pub fn read_sale<E>(exists: fn(Sheet) -> Bool fails E, text_of: fn(Sheet) -> Tex
   bidders = read_bidders(text_of(:bidders))
   var lots = read_lots(text_of(:lots))
   add_written(edit lots, bidders, text_of(:written))
-  add_live(edit lots, bidders, text_of(:live))
-  if exists(:results) { add_results(edit lots, bidders, text_of(:results)) }
+  (has_log, has_results) = (exists(:log), exists(:results))
+  if has_log and exists(:live) {
+    fail Mistake { sheet: :log, line: none, message: "a sale can't have both this and live.csv" }
+  }
+
+  if has_log and not has_results {
+    fail Mistake { sheet: :log, line: none, message: "a sale with a log needs results.csv too" }
+  }
+
+  calls: Sheet = if has_log { :log } else { :live }
+  add_calls(edit lots, bidders, calls, text_of(calls))
+  if has_results { add_results(edit lots, bidders, text_of(:results)) }
   Sale {
     house: heading.house,
     title: heading.title,
@@ -48,6 +58,7 @@ pub fn read_sale<E>(exists: fn(Sheet) -> Bool fails E, text_of: fn(Sheet) -> Tex
     increments,
     bidders,
     lots: lots.values(),
+    has_log,
   }
 }
 
@@ -170,14 +181,21 @@ fn add_written(edit lots: Map<Text, Lot>, bidders: Map<Paddle, Bidder>, text: St
   })
 }
 
-fn add_live(edit lots: Map<Text, Lot>, bidders: Map<Paddle, Bidder>, text: Str) {
-  each_row<LiveRow>(:live, text, row => {
+// Reads live.csv or log.csv, which have the same columns.
+fn add_calls(edit lots: Map<Text, Lot>, bidders: Map<Paddle, Bidder>, sheet: Sheet, text: Str) {
+  each_row<CallRow>(sheet, text, row => {
     edit lot = lots.get(row.lot) else fail unknown_lot(row.lot)
     check_paddle(bidders, row.paddle)
     channel: Channel = match row.via.lower_ascii() {
       "room" => :room
       "telephone" => :telephone
+      "written" if sheet is :log => :written
+      _ if sheet is :log => fail BadRow { message: "via must be room, telephone or written" }
       else => fail BadRow { message: "via must be room or telephone" }
+    }
+
+    if channel is :written and not lot.written.has_bid_from(row.paddle) {
+      fail BadRow { message: "paddle {row.paddle} has no written bid on lot {row.lot}" }
     }
 
     lot.calls.push(Bid { paddle: row.paddle, amount: row.amount, channel })

@@ -5,6 +5,7 @@ table headings(sheet: Sheet) -> Str {
   :lots       => "lot,title,opening,reserve"
   :written    => "lot,paddle,maximum,received"
   :live       => "lot,paddle,amount,via"
+  :log        => "lot,paddle,amount,via"
   :results    => "lot,paddle,price"
 }
 
@@ -15,13 +16,23 @@ table usual_rows(sheet: Sheet) -> Str {
   :lots       => "7A,Harbour,500,800\n2,Marsh,100,"
   :written    => "7A,1,900,2026-12-01 09:15"
   :live       => "7A,2,850,telephone\n7A,3,600,room"
+  :log        => "7A,2,500,telephone\n7A,1,800,Written"
   :results    => "2,,\n7A,1,900"
 }
 
-// The sale has results only if that's the file that's changed.
+// The sale has the file that's changed, and whichever others it needs.
+fn has_sheet(changed: Sheet, sheet: Sheet) -> Bool {
+  match sheet {
+    :live => changed is not :log
+    :log => changed is :log
+    :results => changed is :log | :results
+    else => true
+  }
+}
+
 fn with_file(changed: Sheet, text: Str) -> Sale {
   read_sale(
-    sheet => sheet is not :results or changed is :results,
+    sheet => has_sheet(changed, sheet),
     sheet => if sheet == changed { "{text}" } else { "{headings(sheet)}\n{usual_rows(sheet)}" },
   )
 }
@@ -113,6 +124,23 @@ test "a result that's missing, repeated, half empty or unknown is refused" {
   expect complaint(:results, "2,9,100") == "2: paddle 9 isn't in bidders.csv"
   expect complaint(:results, "2,1,{each("0", "1.50")}").starts_with("2: price ")
   expect with_file(:results, "") fails Mistake { sheet: :results, line: 1, .. }
+}
+
+test "a log takes the place of the live bids, and may have written rows" {
+  loaded = with_rows(:log, usual_rows(:log))
+  expect loaded.has_log and not with_rows(:results, usual_rows(:results)).has_log
+  expect loaded.lots[0].calls == [
+    Bid { paddle: 2, amount: 500, channel: :telephone },
+    Bid { paddle: 1, amount: 800, channel: :written },
+  ]
+}
+
+test "a log's row is refused if it's unknown, or has no written bid behind it" {
+  expect complaint(:log, "2,1,100,written") == "2: paddle 1 has no written bid on lot 2"
+  expect complaint(:log, "7A,2,500,written") == "2: paddle 2 has no written bid on lot 7A"
+  expect complaint(:log, "7A,1,500,fax") == "2: via must be room, telephone or written"
+  expect complaint(:log, "9,1,100,room") == "2: lot 9 isn't in lots.csv"
+  expect complaint(:log, "2,9,100,room") == "2: paddle 9 isn't in bidders.csv"
 }
 
 test "any rows are read or refused" (sheet: Sheet, rows: Text) { _ = complaint(sheet, rows) }
