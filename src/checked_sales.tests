@@ -1,0 +1,190 @@
+// Whole sales with results, from their records to the screen and the saved folder.
+import io
+import system { FakeDisk }
+import extra/term_ui as ui
+import ./app { App }
+import ./bidding { Paddle }
+import ./outbox
+import ./prices
+import ./queries { Reason }
+import ./random_sales { random_sale_with_log }
+import ./sale { Lot, Sale }
+import ./samples { logged, lot, sale_of, sale_with_log, sold, unsold }
+import ./view
+
+with Fs, Disk, FileInfo, FileControl = FakeDisk.new()
+
+fn screen(records: Sale, keys: Str) -> Text {
+  var state = App.new(records), session = ui.Session.new((100, 40))
+  session.send_keys(keys)
+  session
+    .render((edit provider) => with ui.View = edit provider { view.show(edit state, ".") })
+    .text()
+}
+
+// A step that the house added is marked with a plus.
+fn story(records: Sale) -> Text {
+  App.new(records).played[0].outcome.steps
+    .map(step => {
+      mark = if step.is_call { "" } else { "+" }
+      if step.move is :refused(reason) {
+        "{reason.name}"
+      } else {
+        "{mark}{step.bid.paddle}:{step.bid.amount}"
+      }
+    })
+    .join(" ")
+}
+
+fn reasons(records: Sale) -> List<List<Reason>> {
+  audit = App.new(records).audit
+  List.filled_by(records.lots.size, at => audit.queried.get(at) else [])
+}
+
+// The files of a save by name, with their text.
+fn saved(records: Sale) -> Map<Text, Text> {
+  folder = outbox.save_notes(".", App.new(records))
+  var files = Map<Text, Text>()
+  for name in io.list_names("./{folder}") { files[name] = io.read_text("./{folder}/{name}") }
+  io.remove_tree("./{folder}")
+  files
+}
+
+fn unwrapped(letter: Str) -> Text { letter.replace("\n", " ") }
+
+test "a log that agrees with its result is replayed as it was called" {
+  rows: List<(Paddle, prices.Amount)> = [(3, 500), (1, 600), (3, 700), (1, 800), (3, 900)]
+  records = sale_with_log([sold(logged([(1, 800)], rows), 3, 900)])
+  expect story(records) == "3:500 1:600 3:700 1:800 3:900"
+  expect screen(records, "").lines()[0].contains("All lots agree")
+  files = saved(records)
+  expect files.keys() == ["paddle-1.txt"]
+  expect unwrapped(files["paddle-1.txt"])
+    .contains("It sold for £900. That is above your written maximum of £800.")
+}
+
+test "a client who didn't hold the bid is told that someone offered the price first" {
+  rows: List<(Paddle, prices.Amount)> = [(1, 500), (3, 600), (4, 700), (3, 800), (4, 900)]
+  records = sale_with_log([sold(logged([(1, 900)], rows), 4, 900)])
+  expect reasons(records) == [[]]
+  expect unwrapped(saved(records)["paddle-1.txt"]).contains(
+    "It sold for £900. Your written maximum was £900. Someone offered £900 in the room first, and "
+      + "the first to bid an amount holds it. The next bid would have been £1,000, which is more "
+      + "than we could bid for you."
+  )
+}
+
+test "the earlier of equal maximums takes over, whether or not the log says so" {
+  tie = logged([(1, 700), (2, 700)], [(1, 500), (3, 600), (2, 700)])
+  added = sale_with_log([sold(tie, 1, 700)])
+  expect story(added) == "1:500 3:600 2:700 +1:700" and reasons(added) == [[]]
+  expect screen(added, "\r").contains("£700  Ann Ash (written), not in the log")
+
+  in_full = logged([(1, 700), (2, 700)], [(1, 500), (3, 600), (2, 700), (1, 700)])
+  listed = sale_with_log([sold(in_full, 1, 700)])
+  expect story(listed) == "1:500 3:600 2:700 1:700" and reasons(listed) == [[]]
+  expect screen(listed, "\r").contains("Takes over from Bo Birch")
+    and not screen(listed, "\r").contains("not in the log")
+
+  to_the_later = sale_with_log([sold(tie, 2, 700)])
+  expect reasons(to_the_later) == [[:differs]]
+  expect saved(to_the_later).entry_list().map(file => file.value)
+    == ["paddle 1: lot 1\npaddle 2: lot 1\npaddle 3: lot 1\n"]
+}
+
+test "a written bid that the auctioneer missed holds the notes of its own lot alone" {
+  records = sale_with_log([
+    sold(logged([(1, 1000)], [(3, 500)]), 3, 500),
+    sold(logged([(2, 500)], [(2, 500), (3, 600), (4, 700)]), 4, 700),
+  ])
+  expect story(records) == "3:500 +1:600" and reasons(records) == [[:differs], []]
+  expect screen(records, each("c", "/2\rc")) == screen(records, "\r")
+  files = saved(records)
+  expect files.keys() == ["held.txt", "paddle-2.txt"]
+  expect files["held.txt"] == "paddle 1: lot 1\npaddle 3: lot 1\n"
+  report = screen(records, "s")
+  expect report.contains("Saved 1 note in") and report.contains("Held 2 notes")
+}
+
+test "a written row may jump only to a reserve that's within the maximum" {
+  jump = sale_with_log([sold(logged([(1, 1000)], [(3, 500), (1, 800)]), 1, 800)])
+  expect story(jump) == "3:500 wrong_price +1:600" and reasons(jump) == [[:differs, :refused_row]]
+  expect screen(jump, "\r").contains("Refused: the asking price is £600.")
+
+  reserved = sale_with_log([sold(logged([(1, 1000)], [(3, 500), (1, 800)], reserve: 800), 1, 800)])
+  expect story(reserved) == "3:500 1:800" and reasons(reserved) == [[]]
+
+  too_high = logged([(1, 700)], [(3, 500), (1, 800), (4, 900)], reserve: 800)
+  over = sale_with_log([sold(too_high, 4, 900)])
+  expect story(over) == "3:500 over_maximum 4:900" and reasons(over) == [[:refused_row]]
+}
+
+test "a log that leaves a client in the lead below a reserve that she covered is queried" {
+  stuck = logged([(1, 1000)], [(1, 500), (3, 600), (1, 700)], reserve: 800)
+  records = sale_with_log([unsold(stuck)])
+  expect story(records) == "1:500 3:600 1:700" and reasons(records) == [[:left_unsold]]
+  expect screen(records, "\r").contains("Not sold. Bidding ended at £700")
+  files = saved(records)
+  expect files.keys() == ["held.txt"] and files["held.txt"] == "paddle 1: lot 1\npaddle 3: lot 1\n"
+}
+
+test "a budget follows the replay, and a recorded buyer who never bid is held too" {
+  records =
+    sale_of([sold(lot([(1, 600)]), 4, 600), sold(lot([(1, 600), (2, 600)]), 2, 600)], [(1, 1000)])
+  expect App.new(records).played[1].auction.budget_left(1) == 500
+  expect reasons(records) == [[:differs], []]
+  files = saved(records)
+  expect files.keys() == ["held.txt"] and files["held.txt"] == "paddle 1: lot 1\npaddle 4: lot 1\n"
+}
+
+// What the results alone say that a note to this reader must report, in the note's order.
+fn owed_to(reader: Paddle, records: Sale) -> List<Text> {
+  var lost = List<Text>(), bought = List<Text>()
+  for each_lot in records.lots {
+    heading = "Lot {each_lot.number}: {each_lot.title}"
+    match each_lot.recorded {
+      some(:sold(buyer, price)) if buyer == reader =>
+        bought.push("{heading}, for {records.money(price)}")
+      _ if not each_lot.has_bid_from(reader) => {}
+      some(:sold(_, price)) => lost.push("{heading} It sold for {records.money(price)}")
+      else => lost.push("{heading} It was not sold")
+    }
+  }
+
+  lost + bought
+}
+
+fn reported_in(letter: Str) -> List<Text> {
+  lines = letter.lines()
+  var reports = List<Text>()
+  for at, line in lines {
+    if not line.starts_with("Lot ") { continue }
+    reports.push(if line.contains(", for ") { line } else { "{line} {lines[at + 1].cut('.').0}" })
+  }
+
+  reports
+}
+
+test "no saved note contradicts the results, and each loser has a note or a line but not both" {
+  var notes = 0, lines = 0
+  for seed in 0..500 {
+    records = random_sale_with_log(seed)
+    files = saved(records)
+    held = files.get("held.txt") else ""
+    for reader in 1..=4 {
+      letter = files.get("paddle-{reader}.txt")
+      is_listed = held.contains("paddle {reader}: ")
+      has_lost =
+        records.lots.any(each => each.has_bid_from(reader) and each.recorded?.buyer() != reader)
+      expect (seed, letter is not none) == (seed, has_lost and not is_listed)
+      if letter is some(text) {
+        expect (seed, reported_in(text)) == (seed, owed_to(reader, records))
+        notes += 1
+      }
+
+      if is_listed { lines += 1 }
+    }
+  }
+
+  expect notes >= 500 and lines >= 500
+}
