@@ -22,8 +22,9 @@ Press Space to watch it happen, and `n` to read her note:
 | Up, Down, Page Up, Page Down, Home, End | Choose a lot or a note, or scroll |
 | Tab | Move to the next panel, to scroll it |
 | `n`, `l` | Show the notes, or the lots |
+| `c` | Go to the hammer of the next queried lot |
 | `/` | Find a lot or a note, by number or by name |
-| `s` | Save all the notes in a new folder inside the sale's: notes-1, then notes-2 |
+| `s` | Save all the notes that aren't held in a new folder inside the sale's: notes-1, then notes-2 |
 | `q` | Quit |
 
 The screen is for the clerk, and shows everyone's names and limits. The saved notes are for bidders.
@@ -44,9 +45,46 @@ numbers in plain digits. A mistake is reported with its file and line.
 | written.csv | lot, paddle, maximum, received | Received as in `2026-12-01 09:15` |
 | live.csv | lot, paddle, amount, via | In the order made, via `room` or `telephone` |
 
+It may also have these two.
+
+| File | Columns | |
+|-|-|-|
+| results.csv | lot, paddle, price | One row for every lot, in any order. Paddle and price are empty if it wasn't sold |
+| log.csv | lot, paddle, amount, via | In place of live.csv, and only with results.csv. Every bid in the order called, via `room`, `telephone` or `written` |
+
 NOTES.md has the saleroom's rules. A sale of 10,000 lots and 300,000 bids opens in under a second.
 Every price step is kept in memory, which takes up to 50 MB for each million. A sale of more than
 ten million steps is refused, with the number of the lot that took it past that.
+
+## Checking a sale against its log and results
+**Without a log, the order of bids is a reconstruction.** The replay runs the written bids first,
+but an auctioneer mixes them with the room's. So a note can call a bid refused that was taken, or
+quote the wrong price. Results catch a wrong buyer or price, but only a log gives the true order.
+
+    tmp/main sample-with-log
+
+The second sample has both. A `written` row in its log is the house's bid for that client, and the
+house adds no bid until a lot's rows run out. Then it carries on, and the screen marks those steps
+"not in the log", as on lot 2, where Hugo Bellamy's earlier bid takes over at £700. A written row is
+refused if it's over the client's maximum or remaining budget, on top of their own bid, or at a
+wrong price.
+
+With results, a lot is queried if:
+1. the replay's buyer or price, or whether it sold, differs from its result;
+2. a written row was refused; or
+3. the replay leaves it unsold, although a written bid covered the opening price and the reserve
+   within its budget.
+
+The top line counts the queried lots, and the list marks them. Press `c` to see lot 3's hammer, with
+its result and the reason. It was knocked down to Kenji Mori for £500, although Noor Rahman had left
+£1,000. Budgets always follow the replay, so that counts as £600 of hers.
+
+A note is held for everyone who bid on a queried lot or is its recorded buyer. The notes screen
+shows their queried lots in place of a draft. A save writes the other notes, and lists the held ones
+for the clerk in held.txt:
+
+    paddle 14: lot 3
+    paddle 23: lot 3
 
 ## What's proved
 The proofs start from the sale as it was loaded. They show that its replay ends, and that one that's

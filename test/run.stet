@@ -9,6 +9,7 @@ import extra/tui
 
 const patience = 60s
 const sample_files = embed "../sample/"
+const logged_sample_files = embed "../sample-with-log/"
 
 // Plays the program's output on `screen`, which is a terminal emulator, until that shows `text`.
 fn wait_for(terminal: net.Conn, edit screen: tui.Pane, text: Str) {
@@ -66,6 +67,34 @@ fn answer_the_absent_bidder() {
 
   saved = io.read_text("sale/notes-1/paddle-11.txt")
   if not saved.contains("priority") or saved.contains("Hugo") {
+    panic("her note is wrong: {saved}")
+  }
+}
+
+fn copy_logged_sample() {
+  io.remove_tree("sale")
+  io.make_folders("sale")
+  for (name, contents) in logged_sample_files { io.save("sale/{name}", contents) }
+}
+
+fn check_the_log_against_the_results() {
+  copy_logged_sample()
+  drive([
+    ("", "1 lot queried"),
+    ("c", "£600  Noor Rahman (written), not in the log"),
+    ("n", "The note to Noor Rahman is held"),
+    ("s", "Held 2 notes"),
+  ])
+
+  names = io.list_names("sale/notes-1")
+  if names != ["held.txt", "paddle-11.txt", "paddle-21.txt", "paddle-22.txt"] {
+    panic("it saved {names}")
+  }
+
+  held = io.read_text("sale/notes-1/held.txt")
+  if held != "paddle 14: lot 3\npaddle 23: lot 3\n" { panic("it held {held}") }
+  saved = io.read_text("sale/notes-1/paddle-11.txt").replace("\n", " ")
+  if not saved.contains("Someone offered £900 in the room first") {
     panic("her note is wrong: {saved}")
   }
 }
@@ -129,6 +158,40 @@ fn replay_a_huge_sale() {
   drive([("/10000\r\r", "Sold to Client 0 for £1,000,000,000."), ("s", "Saved 100 notes")])
 }
 
+// The log has 300,000 rows, from 20,000 bidders. Each of its 10,000 lots is queried but the first.
+fn check_a_huge_log() {
+  var bidders = "paddle,name,budget\n", lots = "lot,title,opening,reserve\n"
+  var written = "lot,paddle,maximum,received\n", log = "lot,paddle,amount,via\n"
+  var results = "lot,paddle,price\n"
+  for paddle in 2..=20_001 { bidders.add("{paddle},Client {paddle},\n") }
+  for lot in 1..=10_000 {
+    (absent, present) = (2 * lot, 2 * lot + 1)
+    lots.add("{lot},Picture,100,\n")
+    written.add("{lot},{absent},1500,2026-12-01 09:15\n")
+    for price in 100..=1500 by 100 {
+      log.add("{lot},{present},1,room\n")
+      log.add(
+        if price % 200 == 0 {
+          "{lot},{present},{price},room\n"
+        } else {
+          "{lot},{absent},{price},written\n"
+        }
+      )
+    }
+
+    results.add("{lot},{if lot == 1 { absent } else { present }},1500\n")
+  }
+
+  copy_logged_sample()
+  io.save("sale/bidders.csv", bidders)
+  io.save("sale/lots.csv", lots)
+  io.save("sale/written.csv", written)
+  io.save("sale/log.csv", log)
+  io.save("sale/results.csv", results)
+  drive([("", "9,999 lots queried"), ("c", "sold to Client 5 for"), ("s", "Held 19,998 notes")])
+  if io.read_text("sale/notes-1/held.txt").lines().size != 19_998 { panic("held.txt isn't whole") }
+}
+
 // Two clients have each left `maximum` on lot 3, as a way of saying "at any price".
 fn refuse_an_endless_lot(maximum: Int) {
   copy_sample()
@@ -151,4 +214,6 @@ fn main() {
   replay_a_huge_sale()
   refuse_an_endless_lot(9_999_999_999)
   refuse_an_endless_lot(1_000_000_000_000_000_000)
+  check_the_log_against_the_results()
+  check_a_huge_log()
 }

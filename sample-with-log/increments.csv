@@ -1,0 +1,3 @@
+from,step
+0,100
+2000,200

@@ -1,0 +1,2 @@
+house,title,currency
+Marlowe & Finch,Spring Pictures,£
