@@ -28,11 +28,14 @@ pub type App {
 }
   // The proofs about notes are for the replay of these very records.
   claim replay.play(@records) returns replayed and @played == replayed
-  claim @played.size == @records.lots.size
+  claim replay.is_replay(@played, @records)
   claim @audit == queries.audit(@records, @played)
   claim every paddle: Paddle {
+    @audit.held.has(paddle) == queries.must_hold(paddle, @records.lots, @played)
+  }
+  claim every paddle: Paddle {
     @recipients.has(paddle)
-      == (disclosure.disappointed(@played).has(paddle) or @audit.held.has(paddle))
+      == (@audit.held.has(paddle) or any lot in @played { disclosure.has_lost(paddle, lot) })
   }
 
 pub fn App.new(take records: Sale) -> App {

@@ -5,6 +5,7 @@ import ./app { App }
 import ./bidding { Paddle }
 import ./disclosure
 import ./note
+import ./queries
 
 const usual_mode = 0x1ff  // This is 777 in octal, which the umask narrows.
 
@@ -17,6 +18,25 @@ pub fn save_notes(sale_folder: Path, state: App) -> Text {
   // Each file has the letter to the bidder that it's named for, and nothing else.
   claim before save_letter(_, _, paddle, text) {
     text == note.letter(disclosure.account_for(paddle, state.records, state.played))
+  }
+
+  // No saved note contradicts the results.
+  claim before save_letter(_, _, paddle, _) {
+    queries.matches_results(
+      disclosure.account_for(paddle, state.records, state.played),
+      paddle,
+      state.records.lots,
+    )
+  }
+
+  // Everyone who lost a lot by the results has a saved note, unless it's held.
+  claim if succeeds {
+    every loser: Paddle {
+      if queries.lost_by_results(loser, state.records.lots) {
+        state.recipients.has(loser)
+          and (state.is_held(loser) or save_letter(paddle: loser) returned _)
+      }
+    }
   }
 
   // A note that's held is never saved, and the list is saved only if there's one to put on it.
@@ -51,10 +71,13 @@ pub fn save_notes(sale_folder: Path, state: App) -> Text {
 
   claim if succeeds { mark_finished returned _ }
 
+  proof queries.losers_are_known(state.records, state.played)
   number = make_unfinished_folder(sale_folder)
   for paddle in state.recipients {
     if state.is_held(paddle) { continue }
-    save_letter(sale_folder, number, paddle, note.letter(state.account_for(paddle)))
+    account = state.account_for(paddle)
+    proof queries.unheld_account_matches(account, paddle, state.records, state.played)
+    save_letter(sale_folder, number, paddle, note.letter(account))
   }
 
   if not state.audit.held.is_empty() { save_held_list(sale_folder, number, held_list(state)) }

@@ -147,6 +147,13 @@ pub spec fn is_prepared(auction: Auction, sale: Sale, lot: Lot, earlier: [Played
     }
 }
 
+pub spec fn is_replay(played: [PlayedLot], records: Sale) -> Bool {
+  played.size == records.lots.size and every at, lot in played {
+    is_prepared(lot.auction, records, records.lots[at], played[..at])
+      and lot.auction.is_fair_outcome(lot.outcome)
+  }
+}
+
 // The price is over the maximum or the budget of each written bid that came before the winner's.
 pub spec fn passes_nobody_over(winner: Bid, sale: Sale, lot: Lot, earlier: [PlayedLot]) -> Bool {
   every won in lot.written.bids {

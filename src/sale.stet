@@ -13,10 +13,6 @@ pub fn Recorded.buyer(self) -> Paddle? {
   if self is :sold(buyer, _) { buyer } else { none }
 }
 
-pub fn Recorded.price(self) -> Amount? {
-  if self is :sold(_, price) { price } else { none }
-}
-
 pub data Lot {
   number: Text,
   title: Text,

@@ -5,7 +5,7 @@ part proofs/same_account
 import ./bidding { Auction, Outcome, Paddle }
 import ./disclosure { Loss, Offer, Purchase, account_for, live_steps, lots_bought, lots_lost }
 import ./note
-import ./replay { PlayedLot, play }
+import ./replay { PlayedLot, is_replay, play }
 import ./sale { Lot, Sale }
 
 // A note depends only on the catalogue, its reader's own affairs and what they witnessed. Nothing
@@ -63,13 +63,6 @@ pub spec fn witnesses_same(reader: Paddle, a: [PlayedLot], b: [PlayedLot]) -> Bo
       and if lot.auction.is_logged or b[at].auction.is_logged {
         (lot.outcome.underbidder() == reader) == (b[at].outcome.underbidder() == reader)
       }
-  }
-}
-
-pub spec fn is_replay(played: [PlayedLot], records: Sale) -> Bool {
-  played.size == records.lots.size and every at, lot in played {
-    replay.is_prepared(lot.auction, records, records.lots[at], played[..at])
-      and lot.auction.is_fair_outcome(lot.outcome)
   }
 }
 

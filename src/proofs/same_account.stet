@@ -52,8 +52,32 @@ proof fn same_losses(
     own_limits(reader, in_b[at].auction, b, b.lots[at], in_b[..at])
     same_bill(reader, in_a, in_b, at)
     prove of_a[nth].hammer == of_b[nth].hammer
+    never_passed_over_without_log(reader, in_a[at])
+    never_passed_over_without_log(reader, in_b[at])
     same_offers(reader, in_a[at].outcome, in_b[at].outcome, of_a[nth].offers, of_b[nth].offers)
   }
+}
+
+// Without a log, a live bid is heard only when no written bid but the leader's can pay as much.
+proof fn never_passed_over_without_log(reader: Paddle, lot: PlayedLot) {
+  require lot.auction.is_fair_outcome(lot.outcome)
+
+  claim lot.auction.is_logged or not disclosure.is_passed_over(reader, lot)
+
+  steps = lot.outcome.steps
+  last_taken_stands(steps, steps.size)
+  if steps.last_where(step => step.is_taken()) is some(last) and last.is_call {
+    prove steps.filter(step => step.is_call).has(last)
+  }
+}
+
+proof fn last_taken_stands(steps: [bidding.Step], count: Int) {
+  require bidding.is_unbroken(steps), 0 <= count <= steps.size
+
+  claim bidding.standing_after(steps[..count])
+    == steps[..count].last_where(step => step.is_taken())?.bid
+
+  if count > 0 { last_taken_stands(steps, count - 1) }
 }
 
 proof fn own_limits(
