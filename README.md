@@ -88,7 +88,8 @@ for the clerk in held.txt:
 
 ## What's proved
 The proofs start from the sale as it was loaded. They show that its replay ends, and that one that's
-shown has at most ten million steps. They don't rule out a panic.
+shown has at most ten million steps. They don't rule out a panic. They hold with or without a log,
+except where they say.
 
 **Limits**
 - The house never bids past a client's maximum.
@@ -104,44 +105,62 @@ shown has at most ten million steps. They don't rule out a panic.
   the hammer price.
 - The asking price is the lowest step price above the standing bid, or the reserve if that comes
   sooner. With no bid yet, it's the opening price.
-- The house bids exactly the asking price, for the earliest client who can pay it and doesn't lead.
-  It bids more only to go to the reserve, and less only to take over from a later written bid at
-  the same price.
-- A written bid that wins pays the opening price, the reserve, a price that another written bid was
-  good for, or at most the next step price over a live bid or an earlier written one.
-- Every live bid is heard once, in order, when the house has nothing to add. It's taken unless it's
-  over budget, below the asking price or on top of the bidder's own, and the reason that's recorded
-  for a refusal is true.
-- No lot sells below its reserve, or for less than a bid that was taken. None goes unsold if a
-  written or live bid covered both the reserve and the opening price, within its budget.
+- The house bids exactly the asking price. It bids more only to go to the reserve, and less only to
+  take over from a later written bid at the same price. Unless a log's row names the client, it bids
+  for the earliest who can pay and doesn't lead.
+- Without a log, a written bid that wins pays the opening price, the reserve, a price that another
+  written bid was good for, or at most the next step price over a live bid or an earlier written one.
+- Every live bid is heard once, in order. Without a log, that's when the house has nothing to add.
+  It's taken unless it's over budget, below the asking price or on top of the bidder's own, and the
+  reason that's recorded for a refusal is true.
+- A log's rows are each heard once, in order, before the house adds anything. A written row is taken
+  unless it's over the maximum or the budget, on top of the client's own bid or at a wrong price,
+  and the reason that's recorded is the first that applies.
+- No lot sells below its reserve, or for less than a bid that was taken. None goes unsold if a live
+  bid covered both the reserve and the opening price, within its budget. Without a log, the same
+  goes for a written bid.
+
+**Results**
+- A lot with a result is queried just when one of the three reasons applies.
+- A note is held just for those who bid on a queried lot or are its recorded buyer, with those lots
+  in sale order. A held note is never saved.
+- The facts that a saved note is written from agree with the results on whether each of its lots
+  sold, its price, and what the reader bought. Putting them into words is only tested.
+- After a save that succeeds, everyone who lost a lot by the results has a saved note or a held one.
+  That held.txt has the right line for each held note is only tested.
 
 **Notes**
 - A note depends only on the catalogue and increments, its reader's own name, bids and budget, how
   their live bids were answered and at what price, and how each lot ended: the hammer price,
-  whether it was theirs, and whether it came in writing, from the room or by telephone. While those
-  stay the same, no reserve and nobody else's name, maximum or budget changes a letter of it.
+  whether it was theirs, and whether it came in writing, from the room or by telephone. With a log,
+  it also depends on whether they held the bid just before the last one. While those stay the same,
+  no reserve and nobody else's name, maximum or budget changes a letter of it.
 - An unspent maximum or budget doesn't show through those facts either. The winner's could be
   anything that covers the price, and a loser's anything that gives the same yes or no to the
   reserve and to each price that was asked or bid. Every step, and everyone else's note, would be
-  the same. For a budget, that has to hold on each lot that its owner bid on.
-- Everyone who lost a lot has a note, and nobody else does. It's written from a true and complete
-  list of the lots that they lost and bought.
-- A save that succeeds has written each of those notes, and the program writes no other file.
-- A save renames its folder only after each of those notes has been written without a failure.
+  the same. For a budget, that has to hold on each lot that its owner bid on. With a log, a limit
+  also has to give the same answer to each of its owner's written rows.
+- Everyone who lost a lot in the replay has a draft unless their note is held, and nobody else does.
+  It's written from a true and complete list of the lots that they lost and bought.
+- A save that succeeds has written each of those drafts, and held.txt if any note is held. The
+  program writes no other file.
+- A save renames its folder only after each of those files has been written without a failure.
   That it writes to and renames the right folder is only tested.
 
 Prices that were called in the saleroom aren't secret. One may be the same figure as the reserve, or
 as a maximum that was bid in full. Titles are quoted as they are, even if they name someone.
 
 ## What's only tested
-- The wording of the notes. In 2,000 random sales, every sentence about a lost lot is checked
-  against the records, and none of its reasons may be missing. The sales vary in openings,
-  increments, reserves, budgets, times received, and room and telephone bids.
-- That a written bid pays the very least that would win, which is compared with a plain model.
+- The wording of the notes. In 2,000 random sales, and 2,000 more with logs, every sentence about a
+  lost lot is checked against the records, and none of its reasons may be missing. The sales vary in
+  openings, increments, reserves, budgets, times received, and room and telephone bids. The saved
+  folders of 500 with logs are read back, and compared with their results.
+- That without a log a written bid pays the very least that would win, which is compared with a
+  plain model.
 - That a sale is refused as too long only if it is, and that the right lot is named.
 - Reading the files. That includes the times received, entering written bids in the order of their
-  rows, and refusing increments that aren't in rising order.
-- The screen and its commentary, including what's called a short step.
+  rows, refusing increments that aren't in rising order, and that every lot has one result.
+- The screen and its commentary, including what's called a short step, the marks and the counts.
 - The names of the saved files and folders, and what an unfinished save leaves. A save is tried with
   a failure, a kill and a power cut at each point on a simulated disk, and the built program gets a
   hang-up and a kill.
