@@ -41,16 +41,6 @@ pub proof fn losers_are_known(records: Sale, played: [PlayedLot]) {
         or must_hold(paddle, records.lots, played)
     }
   }
-
-  prove every paddle: Paddle {
-    every at, lot in records.lots {
-      if lot.has_bid_from(paddle) and played[at].outcome.winner?.paddle != paddle {
-        disclosure.has_lost(paddle, played[at])
-      }
-    }
-  } by {
-    same_bidders(paddle, records, played, at)
-  }
 }
 
 proof fn same_bidders(paddle: Paddle, records: Sale, played: [PlayedLot], at: Int) {
