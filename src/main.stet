@@ -12,7 +12,7 @@ import ./outbox
 import ./sheets
 import ./view
 
-// Nothing is written but the notes, so the claims in outbox cover all that reaches the disk.
+// Nothing is written except by a save, so the claims in outbox cover all that reaches the disk.
 claim never uses files except [io.exists, io.read_text, outbox.save_notes]
 
 // Replays the bids of the sale whose CSV files are in FOLDER.

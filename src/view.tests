@@ -184,7 +184,8 @@ test "a sale without results has nothing to say about them" {
 }
 
 test "any keys work on a screen of any size" (columns: u8, rows: u8, choices: List<u8>) {
-  var state = sample_app(), session = ui.Session.new((Int(columns), Int(rows)))
+  var state = if each(false, true) { App.new(queried_sale()) } else { sample_app() }
+  var session = ui.Session.new((Int(columns), Int(rows)))
   _ = render(edit session, edit state)
   for choice in choices.first_items(40) {
     events = session.active_events()
