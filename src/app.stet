@@ -30,6 +30,7 @@ pub type App {
   claim replay.play(@records) returns replayed and @played == replayed
   claim replay.is_replay(@played, @records)
   claim @audit == queries.audit(@records, @played)
+  claim @recipients == recipients_of(@played, @audit)
   claim every paddle: Paddle {
     @audit.held.has(paddle) == queries.must_hold(paddle, @records.lots, @played)
   }
@@ -43,13 +44,17 @@ pub fn App.new(take records: Sale) -> App {
 
   played = replay.play(records)
   audit = queries.audit(records, played)
-  recipients = Set.of(disclosure.disappointed(played) + audit.held.keys()).keys().sorted()
+  recipients = recipients_of(played, audit)
   App {
     records: Frozen.of(records),
     played: Frozen.of(played),
     audit: Frozen.of(audit),
     recipients: Frozen.of(recipients),
   }
+}
+
+fn recipients_of(played: [PlayedLot], audit: Audit) -> List<Paddle> {
+  Set.of(disclosure.disappointed(played) + audit.held.keys()).keys().sorted()
 }
 
 pub fn App.account_for(self, paddle: Paddle) -> Account {
