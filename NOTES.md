@@ -1,11 +1,10 @@
 # Notes
 
 ## Open questions
-- On a queried lot whose hammer isn't showing yet, should `c` stop at that hammer first? For now it
-  goes to the next queried lot after this one, and comes back to this one last.
-- With a log, a client can make a live offer while their written bid leads, and then lose at that
-  same price to an earlier written bid. "That bid was later outbid" would be false, so the note says
-  "That bid gave way to an earlier written bid for the same amount." Is that the wording you want?
+- Should a raise also put a client ahead at prices that their earlier maximum didn't cover? Say Ann
+  leaves £600, then Bob leaves £900, and then Ann raises to £900. If Ann won at £900, Bob would lose
+  to a bid that came after his, against rule 4. So for now Ann keeps her place up to £600, and above
+  that she ranks from the time of her raise. Bob wins at £900, although Ann is listed above him.
 
 ## Rules that must always hold
 These hold with a log too.
@@ -26,6 +25,10 @@ These hold with a log too.
 12. No saved note contradicts the results on whether a lot sold, its price, or what its reader
     bought.
 13. If I lost a lot by the results, I have a saved note or a line in held.txt, and never both.
+14. If I raised my bid and lost, my note explains that lot once, and gives my first and latest
+    maximums.
+15. A sale with no raised bid shows the same screens and saves the same notes as it did before bids
+    could be raised.
 
 ## Other rules
 - Lots are sold in the order listed. A budget counts hammer prices, with no premium or tax.
@@ -50,8 +53,6 @@ These hold with a log too.
 - A refused bid never counts later. Its bidder has to bid again.
 - A paddle is a person, and two people may have the same name.
 - Written bids that have the same time rank in the order of their rows.
-- A sale is refused if one person has two written bids on a lot, since only the clerk knows which
-  was meant.
 - Amounts run from 1 to 10^18. A sale of more than ten million steps is refused whole.
 - Anyone who bid on a lot and didn't get it has a note, even if it went unsold or their bid was
   refused. One note covers all of their lost lots, and lists what they bought.
@@ -70,6 +71,18 @@ These hold with a log too.
 - The program exits with 1 if the sale can't be read, has too many steps or there's no terminal,
   with 2 for a wrong command line, and with 130 after Ctrl-C.
 
+## With a raised bid
+- A client's written maximum on a lot is that of their latest row, with or without a log. It decides
+  how far the house bids, and whether it goes straight to the reserve.
+- At each price, a client ranks by the earliest of their rows that covers it. That's what "earlier"
+  and "later" mean for a written bid, in these rules, in the notes and for a takeover in a log.
+- The screen explains a takeover with the times of those two rows, and says so if the one that gave
+  way is a raise.
+- "You had raised your maximum…" comes last in the lot's paragraph, after any live bids, and is there
+  even if the lot wasn't sold. A maximum between the first and the latest isn't mentioned.
+- A sale is refused if two of a client's rows on a lot have the same time, or if the later one's
+  maximum isn't higher. The line that's given is that of the one further down the file.
+
 ## With a log
 - The house adds no bid until a lot's rows run out. Then it carries on as it does without a log, and
   those steps are marked "not in the log". So is every step of a lot that has no rows.
@@ -81,6 +94,8 @@ These hold with a log too.
 - A written bid is shown as "can match" only if it does go on to take over at the standing price.
 - A note says "You held the bid until…" only if its reader held it just before the winning bid.
   Otherwise it says that someone offered the price first.
+- If a client made a live offer while their written bid led, and then lost at that same price, the
+  note says "That bid gave way to an earlier written bid for the same amount."
 
 ## With results
 - A lot is queried if the replay's buyer or price, or whether it sold, differs from its result; if a
@@ -89,6 +104,8 @@ These hold with a log too.
 - Budgets always follow the replay, and not the results.
 - A note is held for everyone who bid on a queried lot, even if the bid was refused, and for its
   recorded buyer. That's so even if the replay has them lose nothing.
+- `c` goes to the next queried lot after this one, even if this one is queried and its hammer isn't
+  showing. It comes back to this one last.
 - On a queried lot, `n` opens at someone whose note is held for it.
 - A save says how many notes it held, even if that's none.
 - A sale is refused if it has both log.csv and live.csv, or log.csv without results.csv; if a result
