@@ -12,7 +12,7 @@ pub data Bid { paddle: Paddle, amount: Amount, channel: Channel }
 // A written bid as it stands when its lot comes up. `budget_left` is none if there's no budget.
 pub data Order { paddle: Paddle, maximum: Amount, budget_left: Int? = none }
 
-// The most that the house may bid for this client.
+// The most that the house may bid on this order.
 pub fn Order.limit(self) -> Int {
   if @budget_left is some(left) { min(left, @maximum) } else { @maximum }
 }
@@ -22,6 +22,9 @@ pub data Call { paddle: Paddle, amount: Amount, channel: Channel, budget_left: I
 
 // The `book` has the earliest written bid first, and `calls` are in the order they were made. If
 // `is_logged`, they come from the auctioneer's log, which has the house's bids too.
+//
+// A raise is one more order in the book, at its own time. So at each price, a client ranks by the
+// earliest of their orders that covers it.
 pub data Auction {
   terms: Terms,
   book: List<Order>,
@@ -36,6 +39,15 @@ pub data Auction {
 pub fn Auction.budget_left(self, paddle: Paddle) -> Int? {
   @book.first_where(order => order.paddle == paddle)?.budget_left
     else @calls.first_where(call => call.paddle == paddle)?.budget_left
+}
+
+// The order that has this client's written maximum.
+pub fn Auction.latest_order(self, paddle: Paddle) -> Order? {
+  @book.last_where(order => order.paddle == paddle)
+}
+
+fn Auction.can_pay(self, paddle: Paddle, amount: Int) -> Bool {
+  @book.any(order => order.paddle == paddle and order.limit() >= amount)
 }
 
 pub type Refusal =
@@ -86,8 +98,7 @@ fn Auction.priority_step(self, standing: Bid) -> Step? {
   if earliest.paddle == standing.paddle { return none }
 
   asking = @terms.asking(standing.amount)
-  leader_can_go_on = @book.any(order => order.paddle == standing.paddle and order.limit() >= asking)
-  if leader_can_go_on and earliest.limit() >= asking { return none }
+  if @can_pay(standing.paddle, asking) and @can_pay(earliest.paddle, asking) { return none }
   Step { before: standing, bid: Bid { ..standing, paddle: earliest.paddle }, move: :priority }
 }
 
@@ -98,7 +109,7 @@ fn Auction.raising_step(self, standing: Bid?) -> Step? {
   next =
     try @book.first_where(order => not leads(order.paddle, standing) and order.limit() >= asking)
   bid = Bid { paddle: next.paddle, amount: asking, channel: :written }
-  if @terms.reserve is some(reserve) and asking < reserve <= next.limit() {
+  if @terms.reserve is some(reserve) and asking < reserve and @can_pay(next.paddle, reserve) {
     return Step { before: standing, bid: Bid { ..bid, amount: reserve }, move: :to_reserve }
   }
 
@@ -131,19 +142,20 @@ fn Auction.refusal(self, call: Call, standing: Bid?) -> Refusal? {
 
 // What becomes of a log's written row. The auctioneer may use any client, and climb to the reserve.
 fn Auction.written_move(self, call: Call, standing: Bid?) -> Move {
-  place = @book.find_where(order => order.paddle == call.paddle)
-    else panic("a written row has a written bid behind it")
-  if call.amount > @book[place].maximum { return :refused(:over_maximum) }
-  if call.amount > @book[place].limit() { return :refused(:over_budget) }
+  client = @latest_order(call.paddle) else panic("a written row has a written bid behind it")
+  if call.amount > client.maximum { return :refused(:over_maximum) }
+  if call.amount > client.limit() { return :refused(:over_budget) }
   if leads(call.paddle, standing) { return :refused(:already_leading) }
 
   asking = @terms.asking(standing?.amount)
   if call.amount == asking { return :raise }
   if call.amount > asking and call.amount == @terms.reserve { return :to_reserve }
+  place = @book.find_where(order => order.paddle == call.paddle and order.limit() >= call.amount)
   takes_over = standing is some(bid)
     and bid.channel is :written
     and bid.amount == call.amount
-    and not @book[..place].any(order => order.paddle == bid.paddle)
+    and place is some(at)
+    and not @book[..at].any(order => order.paddle == bid.paddle and order.limit() >= bid.amount)
   if takes_over { :priority } else { :refused(:wrong_price) }
 }
 
@@ -286,10 +298,15 @@ pub spec fn Order.allows(self, amount: Int) -> Bool {
   amount <= @maximum and amount <= (@budget_left else amount)
 }
 
+// This client has left a written bid of at least this much, and can afford it.
+pub spec fn Auction.is_good_for(self, paddle: Paddle, amount: Int) -> Bool {
+  any order in @book { order.paddle == paddle and order.allows(amount) }
+}
+
 // Its bidder asked for this bid, and can afford it.
 pub spec fn Auction.is_allowed(self, bid: Bid) -> Bool {
   if bid.channel is :written {
-    any order in @book { order.paddle == bid.paddle and order.allows(bid.amount) }
+    @is_good_for(bid.paddle, bid.amount)
   } else {
     any call in @calls {
       call.paddle == bid.paddle
@@ -323,7 +340,7 @@ pub spec fn Auction.is_house_bid(self, step: Step) -> Bool {
       order => step.before?.paddle != order.paddle and order.allows(asking)
     ) is some(client)
       and step.bid.paddle == client.paddle
-      and (step.move is :to_reserve) == (asking < reserve and client.allows(reserve))
+      and (step.move is :to_reserve) == (asking < reserve and @is_good_for(client.paddle, reserve))
       and step.bid.amount == if step.move is :to_reserve { reserve } else { asking }
     :priority => step.before is some(later)
       and later.channel is :written
@@ -391,14 +408,14 @@ pub spec fn Auction.is_live_answer(self, step: Step, call: Call) -> Bool {
 // A written row is refused for the first reason that applies, and otherwise it's taken.
 pub spec fn Auction.is_written_answer(self, step: Step) -> Bool {
   bid = step.bid
-  client = @book.first_where(order => order.paddle == bid.paddle) else return false
+  client = @book.last_where(order => order.paddle == bid.paddle) else return false
   may_bid = client.allows(bid.amount) and step.before?.paddle != bid.paddle
   asking = @terms.asking(step.before?.amount)
   is_reserve = bid.amount == @terms.reserve and bid.amount > asking
   takes_over = step.before is some(later)
     and later.channel is :written
     and later.amount == bid.amount
-    and @is_ahead(bid.paddle, later.paddle)
+    and @is_ahead(bid.paddle, later.paddle, bid.amount)
   match step.move {
     :refused(:over_maximum) => bid.amount > client.maximum
     :refused(:over_budget) => bid.amount <= client.maximum and not client.allows(bid.amount)
@@ -411,9 +428,13 @@ pub spec fn Auction.is_written_answer(self, step: Step) -> Bool {
   }
 }
 
-// Of these two clients, `first` is the one that the book comes to first.
-pub spec fn Auction.is_ahead(self, first: Paddle, second: Paddle) -> Bool {
-  @book.first_where(order => order.paddle == first or order.paddle == second)?.paddle == first
+// Of these two clients, `first` is the one who was first to leave a bid that covers this price.
+pub spec fn Auction.is_ahead(self, first: Paddle, second: Paddle, price: Int) -> Bool {
+  earliest = @book.first_where(order => {
+    (order.paddle == first or order.paddle == second) and order.allows(price)
+  })
+
+  earliest?.paddle == first
 }
 
 // A log's rows all come first. Without one, a call waits until the house has nothing to add.
@@ -440,13 +461,10 @@ pub spec fn Auction.is_settled(self, standing: Bid?) -> Bool {
   }
 }
 
-// This written bid covers the opening price and the reserve. It has to be its bidder's first, as
-// it is in any sale that loads.
+// This written bid covers the opening price and the reserve.
 pub spec fn Auction.could_buy(self, at: Int) -> Bool {
   order = @book.get(at) else return false
-  order.allows(@terms.opening)
-    and order.allows(@terms.reserve else 0)
-    and every earlier in 0..at { @book[earlier].paddle != order.paddle }
+  order.allows(@terms.opening) and order.allows(@terms.reserve else 0)
 }
 
 // Nobody who could buy the lot is stuck in the lead below the reserve, since whoever leads there

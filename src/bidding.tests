@@ -201,3 +201,66 @@ test "a log may use any client, and cost the winner more than the least that wou
   expect auction([2000, 700]).sold() == (1, 700)
   expect auction([2000, 700]).with_log([(2, 500), (1, 600), (2, 700), (1, 800)]).sold() == (1, 800)
 }
+
+// The raise comes after all that's in the book so far.
+fn Auction.with_raise(self, paddle: Paddle, maximum: Amount) -> Auction {
+  Auction { ..self, book: @book + [Order { paddle, maximum }] }
+}
+
+test "the house bids up to a raised maximum, and goes straight to a reserve that it meets" {
+  expect auction([600]).with_raise(1, 900).with_room([(8, 600), (8, 800), (8, 1000)]).story()
+    == "1:500 8:600 1:700 8:800 1:900 8:1000"
+  expect auction([600], reserve: 800).with_raise(1, 900).story() == "1:800"
+}
+
+test "a raise keeps its client's place at the prices that they already covered" {
+  expect auction([700, 700]).with_raise(1, 900).story() == "1:500 2:600 1:700"
+  expect auction([600, 600]).with_raise(1, 900).story() == "1:500 2:600 1:600"
+}
+
+test "a raise doesn't get ahead of a bid that covered the price before it did" {
+  expect auction([600, 900]).with_raise(1, 900).story() == "1:500 2:600 1:700 2:800 1:900 2:900"
+  expect auction([600, 700]).with_raise(1, 900).sold() == (1, 800)
+  expect auction([600, 800], reserve: 800).with_raise(1, 800).sold() == (2, 800)
+}
+
+test "a written row is judged by the latest maximum" {
+  lot = auction([600]).with_raise(1, 900).with_log([(8, 700), (1, 800), (8, 900), (1, 1000)])
+  expect lot.story() == "8:700 1:800 8:900 over_maximum"
+}
+
+test "a written row may take over only if its client was first to cover that price" {
+  lot = auction([600, 700]).with_raise(1, 700)
+  expect lot.with_log([(8, 500), (2, 600), (1, 600)]).story() == "8:500 2:600 1:600 2:700"
+  expect lot.with_log([(8, 600), (2, 700), (1, 700)]).story() == "8:600 2:700 wrong_price"
+  expect lot.with_log([(8, 600), (1, 700), (2, 700)]).story() == "8:600 1:700 2:700"
+}
+
+// Without any bidding, finds the lowest price at which whoever covered it first can't be outbid.
+fn lowest_safe_price(rows: [Order], least: Int) -> (Int, Int)? {
+  var price = least
+  loop {
+    first = try rows.first_where(row => row.maximum >= price)
+    next = price / 100 * 100 + 100
+    if rows.all(row => row.paddle == first.paddle or row.maximum < next) {
+      return (first.paddle, price)
+    }
+
+    price = next
+  }
+}
+
+test "any three written bids and two raises end as they would if they were just compared" {
+  amounts: List<Amount> = [400, 500, 600, 700, 750, 900]
+  reserve: Amount = each(100, 700, 750)
+  (first, second) = (each(1..=3), each(1..=3))
+  for choice in 0..7776 {
+    maximums = [1, 6, 36, 216, 1296].map(place => amounts[choice / place % 6])
+    raised_second = maximums[if first == second { 3 } else { second - 1 }]
+    if maximums[3] <= maximums[first - 1] or maximums[4] <= raised_second { continue }
+    lot = auction(maximums[..3], reserve)
+      .with_raise(first, maximums[3])
+      .with_raise(second, maximums[4])
+    expect lot.sold() == lowest_safe_price(lot.book, max(500, reserve))
+  }
+}
