@@ -10,7 +10,7 @@ pub const names: List<Text> = ["Ann Ash", "Bo Birch", "Cy Cedar", "Di Dogwood"]
 pub fn book_of(bids: [WrittenBid]) -> Book {
   var written = Book()
   for bid in bids {
-    if not written.add(bid) { panic("paddle {bid.paddle} has two written bids") }
+    written.add(bid) catch e { panic("paddle {bid.paddle}'s written bids clash: {e}") }
   }
 
   written
