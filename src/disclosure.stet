@@ -18,6 +18,7 @@ pub data Loss {
   opening: Amount,
   hammer: Hammer?,
   maximum: Amount?,
+  raised_from: Amount? = none,  // Their first maximum, if they raised it.
   budget_left: Int?,
   offers: List<Offer>,
   // A live bid won at a price that their written bid could pay, and they didn't hold the bid just
@@ -90,8 +91,12 @@ pub fn account_for(paddle: Paddle, records: Sale, played: [PlayedLot]) -> Accoun
 }
 
 fn loss_for(paddle: Paddle, lot: Lot, played: PlayedLot) -> Loss {
-  // The only maximum that's passed on is the bidder's own.
+  // The only maximums that are passed on are the bidder's own.
   claim if result.maximum is some(maximum) {
+    any order in played.auction.book { order.paddle == paddle and order.maximum == maximum }
+  }
+
+  claim if result.raised_from is some(maximum) {
     any order in played.auction.book { order.paddle == paddle and order.maximum == maximum }
   }
 
@@ -99,7 +104,8 @@ fn loss_for(paddle: Paddle, lot: Lot, played: PlayedLot) -> Loss {
   claim is_true_loss(result, paddle, lot, played)
 
   auction = played.auction
-  own = auction.book.first_where(order => order.paddle == paddle)
+  first = auction.book.first_where(order => order.paddle == paddle)
+  own = auction.latest_order(paddle)
   Loss {
     number: lot.number,
     title: lot.title,
@@ -108,6 +114,7 @@ fn loss_for(paddle: Paddle, lot: Lot, played: PlayedLot) -> Loss {
       Hammer { price: bid.amount, channel: bid.channel, next: auction.terms.asking(bid.amount) }
     }),
     maximum: own?.maximum,
+    raised_from: if first?.maximum != own?.maximum { first?.maximum } else { none },
     budget_left: auction.budget_left(paddle),
     offers: played.outcome.steps.filter_map(step => offer_by(paddle, step)),
     was_passed_over: played.outcome.winner is some(bid)
@@ -161,15 +168,22 @@ pub spec fn is_true_loss(loss: Loss, paddle: Paddle, lot: Lot, played: PlayedLot
     and (if loss.hammer is some(hammer) {
       hammer.next == played.auction.terms.asking(hammer.price)
     })
-    and loss.maximum == played.auction.book.first_where(order => order.paddle == paddle)?.maximum
+    and has_true_maximums(loss, paddle, played.auction.book)
     and loss.budget_left == played.auction.budget_left(paddle)
     and are_offers(loss.offers, paddle, played.outcome.steps)
     and loss.was_passed_over == is_passed_over(paddle, played)
 }
 
+// It has their latest maximum, and their first if that was another.
+pub spec fn has_true_maximums(loss: Loss, paddle: Paddle, book: [Order]) -> Bool {
+  first = book.first_where(order => order.paddle == paddle)?.maximum
+  latest = book.last_where(order => order.paddle == paddle)?.maximum
+  loss.maximum == latest and loss.raised_from == if first == latest { none } else { first }
+}
+
 pub spec fn is_passed_over(paddle: Paddle, played: PlayedLot) -> Bool {
   winner = played.outcome.winner else return false
-  own = played.auction.book.first_where(order => order.paddle == paddle) else return false
+  own = played.auction.book.last_where(order => order.paddle == paddle) else return false
   winner.channel is not :written
     and own.allows(winner.amount)
     and played.outcome.underbidder() != paddle

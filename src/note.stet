@@ -61,6 +61,12 @@ fn explain(loss: Loss, currency: Str) -> Text {
 
   if loss.maximum is some(maximum) { sentences.push(explainer.written(maximum)) }
   for offer in telling_offers(loss) { sentences.push(explainer.live(offer)) }
+  if loss.raised_from is some(first) and loss.maximum is some(latest) {
+    sentences.push(
+      "You had raised your maximum from {explainer.money(first)} to {explainer.money(latest)}."
+    )
+  }
+
   sentences.dedup()
   sentences.join(" ")
 }

@@ -130,3 +130,25 @@ test "a bid that an earlier written bid took over from isn't said to have been o
     "you already held the bid, at £500. That bid gave way to an earlier written bid for the same amount."
   )
 }
+
+test "the paragraph on a raised bid ends with her first and latest maximums" {
+  raised = "You had raised your maximum from £600 to £900."
+  expect told(lot([(1, 600), (1, 700), (1, 900)], reserve: 1000))
+    == "It was not sold. Your written maximum was £900. That was below the seller's reserve. {raised}"
+  expect told(lot([(1, 600), (1, 900)], [(3, 1000), (1, 1100), (3, 1200)]))
+    == "It sold for £1,200. That is above your written maximum of £900. "
+      + "Your bid of £1,100 in the room was later outbid. {raised}"
+}
+
+test "a tie at a raised maximum is explained like any other" {
+  expect told(lot([(1, 600), (2, each(900, 7777)), (1, 900)]))
+    == "It sold for £900. Your written maximum was £900. Another written bid was also good for £900, "
+      + "and it had priority because it was in our book before yours. The next bid would have been "
+      + "£1,000, which is more than we could bid for you. You had raised your maximum from £600 to £900."
+  expect told_with_log(1, logged([(1, 600), (1, 900)], [(3, 800), (4, 900)]))
+    .contains("Someone offered £900 in the room first, and")
+}
+
+test "a note says nothing of anyone else's raise" {
+  expect told(lot([(2, 600), (1, 700), (2, 900)])) == told(lot([(1, 700), (2, 900)]))
+}

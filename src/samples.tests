@@ -16,7 +16,7 @@ pub fn book_of(bids: [WrittenBid]) -> Book {
   written
 }
 
-// The written bids arrive an hour apart.
+// The written bids arrive an hour apart, so a paddle that's repeated is a raise.
 pub fn lot(
   written: [(Paddle, Amount)],
   live: [(Paddle, Amount)] = [],

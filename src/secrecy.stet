@@ -86,6 +86,8 @@ pub spec fn has_same_affairs(reader: Paddle, a: Sale, b: Sale) -> Bool {
       lot.has_bid_from(reader) == b.lots[at].has_bid_from(reader)
         and lot.written.bids.first_where(bid => bid.paddle == reader)?.maximum
           == b.lots[at].written.bids.first_where(bid => bid.paddle == reader)?.maximum
+        and lot.written.bids.last_where(bid => bid.paddle == reader)?.maximum
+          == b.lots[at].written.bids.last_where(bid => bid.paddle == reader)?.maximum
     }
 }
 
