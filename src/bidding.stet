@@ -46,6 +46,17 @@ pub fn Auction.latest_order(self, paddle: Paddle) -> Order? {
   @book.last_where(order => order.paddle == paddle)
 }
 
+// Each client's latest order, where their first one puts them.
+pub fn Auction.latest_orders(self) -> List<Order> {
+  Map.of(@book, order => (order.paddle, order)).values()
+}
+
+// This client's first maximum, if they went on to raise it.
+pub fn Auction.raised_from(self, paddle: Paddle) -> Amount? {
+  first = try @book.first_where(order => order.paddle == paddle)
+  if @latest_order(paddle)?.maximum == first.maximum { none } else { first.maximum }
+}
+
 fn Auction.can_pay(self, paddle: Paddle, amount: Int) -> Bool {
   @book.any(order => order.paddle == paddle and order.limit() >= amount)
 }

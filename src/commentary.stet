@@ -1,7 +1,7 @@
 // Explains each price step to the clerk. It names people and their limits, so none of it may go
 // into a note.
 import time
-import ./bidding { Order, Paddle, Refusal, Step }
+import ./bidding { Bid, Order, Paddle, Refusal, Step }
 import ./queries { Reason }
 import ./replay { PlayedLot }
 import ./sale { Lot, Recorded, Sale }
@@ -10,7 +10,7 @@ pub fn explain_step(records: Sale, lot: Lot, played: PlayedLot, step: Step) -> T
   reason: Text = match step.move {
     :raise | :live => explain_price(records, played, step)
     :to_reserve => "Straight to the reserve, which is the least that can buy the lot."
-    :priority => explain_priority(records, lot, step)
+    :priority => explain_priority(records, lot, played, step)
     :refused(refusal) => "Refused: {explain_refusal(records, played, step, refusal)}."
   }
 
@@ -76,8 +76,7 @@ fn takes_over(paddle: Paddle, to_come: [Step]) -> Bool {
 }
 
 fn order_of(played: PlayedLot, paddle: Paddle) -> Order {
-  played.auction.book.first_where(order => order.paddle == paddle)
-    else panic("the house only bids from its book")
+  played.auction.latest_order(paddle) else panic("the house only bids from its book")
 }
 
 fn limit_name(order: Order) -> Str {
@@ -114,22 +113,31 @@ fn explain_price(records: Sale, played: PlayedLot, step: Step) -> Text {
   }
 }
 
-fn explain_priority(records: Sale, lot: Lot, step: Step) -> Text {
+fn explain_priority(records: Sale, lot: Lot, played: PlayedLot, step: Step) -> Text {
   displaced = step.before else panic("priority is taken from a standing bid")
-  (first, second) = (received(lot, step.bid.paddle), received(lot, displaced.paddle))
+  (first, second) = (received(lot, step.bid), received(lot, displaced))
   evidence: Text = if first == second {
     "both are dated {date_and_time(first)}, and this one is listed first"
   } else {
     "{date_and_time(first)} against {date_and_time(second)}"
   }
 
-  "Takes over from {records.name_of(displaced.paddle)} at the same price, "
-    + "as the earlier written bid: {evidence}."
+  rival = records.name_of(displaced.paddle)
+  reason = "Takes over from {rival} at the same price, as the earlier written bid: {evidence}."
+
+  // The rival may be listed higher, by a first maximum that's too low to count here.
+  if played.auction.raised_from(displaced.paddle) is some(maximum) and maximum < displaced.amount {
+    return "{reason} At this price, {rival}'s bid dates from a raise."
+  }
+
+  reason
 }
 
-fn received(lot: Lot, paddle: Paddle) -> Moment {
-  lot.written.bids.first_where(bid => bid.paddle == paddle)?.received
-    else panic("priority is between written bids")
+// When its client first left a maximum that covers this bid.
+fn received(lot: Lot, bid: Bid) -> Moment {
+  lot.written.bids.first_where(
+    row => row.paddle == bid.paddle and row.maximum >= bid.amount
+  )?.received else panic("priority is between written bids")
 }
 
 // Seconds are shown only if there are any.

@@ -28,6 +28,23 @@ test "a tie between bids of the same minute is explained by their rows" {
   expect said(lot)[2].contains("both are dated 1970-01-01 00:00, and this one is listed first")
 }
 
+test "a tie with a raised bid is explained by the rows that first covered the price" {
+  expect said(samples.lot([(1, 600), (2, 600), (1, 900), (2, 650)]))[2]
+    == "Takes over from Bo Birch at the same price, as the earlier written bid: "
+      + "1970-01-01 00:00 against 1970-01-01 01:00."
+  expect said(samples.lot([(1, 500), (2, 600), (2, 900), (1, 700), (1, 750)]))[3]
+    == "Takes over from Ann Ash at the same price, as the earlier written bid: "
+      + "1970-01-01 02:00 against 1970-01-01 03:00. At this price, Ann Ash's bid dates from a raise."
+}
+
+test "only the latest maximum is said to stop the house" {
+  expect said(samples.lot([(1, 500), (1, 700)], [(3, 600)]))[..3] == [
+    "The opening price.",
+    "One step of £100 over Ann Ash.",
+    "One step of £100 over Cy Cedar. Their maximum of £700 allows no further step.",
+  ]
+}
+
 test "steps that aren't one increment say why" {
   expect said(samples.lot([(1, 2000)], reserve: 800))[0].starts_with("Straight to the reserve")
   expect said(samples.lot([], [(1, 500), (2, 520), (1, 900)], reserve: 520))[1..3] == [
@@ -164,7 +181,7 @@ test "what the screen says of a written bid is borne out by the rest of the lot"
     for at, played in replay.play(records) {
       steps = played.outcome.steps
       for done in 0..=steps.size {
-        for order in played.auction.book {
+        for order in played.auction.latest_orders() {
           status = order_status(played, order, done)
           expect (seed, status, is_borne_out(status, played, order, done)) == (seed, status, true)
         }

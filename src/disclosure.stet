@@ -104,7 +104,6 @@ fn loss_for(paddle: Paddle, lot: Lot, played: PlayedLot) -> Loss {
   claim is_true_loss(result, paddle, lot, played)
 
   auction = played.auction
-  first = auction.book.first_where(order => order.paddle == paddle)
   own = auction.latest_order(paddle)
   Loss {
     number: lot.number,
@@ -114,7 +113,7 @@ fn loss_for(paddle: Paddle, lot: Lot, played: PlayedLot) -> Loss {
       Hammer { price: bid.amount, channel: bid.channel, next: auction.terms.asking(bid.amount) }
     }),
     maximum: own?.maximum,
-    raised_from: if first?.maximum != own?.maximum { first?.maximum } else { none },
+    raised_from: auction.raised_from(paddle),
     budget_left: auction.budget_left(paddle),
     offers: played.outcome.steps.filter_map(step => offer_by(paddle, step)),
     was_passed_over: played.outcome.winner is some(bid)

@@ -8,12 +8,16 @@ import ./marks
 import ./replay { PlayedLot }
 import ./sale { Lot, Sale }
 
-const book_columns = [
-  ui.TableColumn { title: "Earliest first" },
-  ui.TableColumn { title: "Maximum", width: :fit, align: :right },
-  ui.TableColumn { title: "Budget left", width: :fit, align: :right },
-  ui.TableColumn { title: "Now", width: :fixed(11) },
-]
+// The mark has a column of its own, so that long names and amounts can't squeeze it out.
+type BookColumn = client | raised | maximum | budget | status
+
+table layout(column: BookColumn) -> ui.TableColumn {
+  :client  => ui.TableColumn { title: "Earliest first" }
+  :raised  => ui.TableColumn { title: "", width: :fixed(6) }
+  :maximum => ui.TableColumn { title: "Maximum", width: :fit, align: :right }
+  :budget  => ui.TableColumn { title: "Budget left", width: :fit, align: :right }
+  :status  => ui.TableColumn { title: "Now", width: :fixed(11) }
+}
 
 // A longer book scrolls, to leave room for the bidding.
 const book_rows = 4
@@ -54,7 +58,10 @@ fn book(edit state: App) {
   records = state.records
   lot = records.lots[state.lot_at]
   played = state.played[state.lot_at]
-  orders = played.auction.book
+  orders = played.auction.latest_orders()
+  has_raise = orders.size < played.auction.book.size
+  columns = BookColumn.all.filter(column => has_raise or column is not :raised)
+  layouts = columns.map(column => layout(column))
   steps_shown = state.steps_shown()
   reserve: Text = if lot.reserve is some(price) {
     "Reserve {records.money(price)}"
@@ -71,20 +78,21 @@ fn book(edit state: App) {
     height: ui.Length = :fixed(min(orders.size, book_rows) + 1)
     selected = ui.table_list(
       "book",
-      book_columns,
+      layouts,
       orders.size,
       selected,
       height: height,
       (row, column) => {
         order = orders[row]
-        cell: Text = match column {
-          0 => records.name_of(order.paddle)
-          1 => records.money(order.maximum)
-          2 => if order.budget_left is some(left) { records.money(left) } else { "-" }
-          else => commentary.order_status(played, order, steps_shown)
+        cell: Text = match columns[column] {
+          :client => records.name_of(order.paddle)
+          :raised => if played.auction.raised_from(order.paddle) is none { "" } else { "raised" }
+          :maximum => records.money(order.maximum)
+          :budget => if order.budget_left is some(left) { records.money(left) } else { "-" }
+          :status => commentary.order_status(played, order, steps_shown)
         }
 
-        ui.label(cell, align: book_columns[column].align)
+        ui.label(cell, align: layouts[column].align)
       },
     )
   })

@@ -39,6 +39,25 @@ test "a lot begins with its written bids and no steps" {
     .any(line => line.words().list().join(" ").contains("Ann Ash £600 £5,000 can bid"))
 }
 
+test "a client who raised is listed once, in her first place, with her latest maximum" {
+  screen = screen_of(sale_of([lot([(1, 600), (2, 700), (1, 800), (1, 900)])]), "")
+  expect screen.contains("2 written bids.") and screen.count("Ann Ash") == 1
+  rows = screen.lines()[4..6].map(line => line.words().list().join(" "))
+  expect rows[0].contains("Ann Ash raised £900 - can bid")
+  expect rows[1].contains("Bo Birch £700 - can bid")
+}
+
+test "the mark on a raised bid shows in 80 columns, whatever the name and the amounts" {
+  amount = 10.pow(each(3..=18))
+  var records = sale_of([lot([(1, 600), (1, amount)])], [(1, amount)])
+  records.bidders[1].name = "The Trustees of the Ash Family Settlement of 1926"
+  screen = screen_of(records, "")
+  expect screen.contains("raised")
+
+  // There's no room for two longer amounts side by side, so the table cuts them.
+  if amount <= 10_000_000_000 { expect screen.count(records.money(amount)) == 2 }
+}
+
 test "Right and Space show one more step, and Left one fewer" {
   two_steps = screen_after("{right} ")
   expect two_steps.contains("£600  Bo Birch (written)") and not two_steps.contains("Takes over")
