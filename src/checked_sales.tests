@@ -1,4 +1,4 @@
-// Whole sales with results, from their records to the screen and the saved folder.
+// Whole sales with results or raised bids, from their records to the screen and the saved folder.
 import io
 import system { FakeDisk }
 import extra/term_ui as ui
@@ -10,6 +10,7 @@ import ./queries { Reason }
 import ./random_sales { random_sale_with_log }
 import ./sale { Lot, Sale }
 import ./samples { logged, lot, sale_of, sale_with_log, sold, unsold }
+import ./sheets
 import ./view
 
 with Fs, Disk, FileInfo, FileControl = FakeDisk.new()
@@ -135,6 +136,96 @@ test "a budget follows the replay, and a recorded buyer who never bid is held to
   expect reasons(records) == [[:differs], []]
   files = saved(records)
   expect files.keys() == ["held.txt"] and files["held.txt"] == "paddle 1: lot 1\npaddle 4: lot 1\n"
+}
+
+// Ann leaves £600 on 1 December, and raises it to £900 on the 3rd.
+const anns_first = "1,1,600,2026-12-01 09:00"
+const anns_raise = "1,1,900,2026-12-03 09:00"
+
+// Reads a sale of one lot from its files. `room` has Cy's bids.
+fn with_written(rows: [Str], room: [Int] = []) -> Sale {
+  sheets.read_sale(
+    sheet => sheet is not :log | :results,
+    sheet => match sheet {
+      :sale => "house,title,currency\nGavel & Co,Spring Pictures,£"
+      :increments => "from,step\n0,100"
+      :bidders => "paddle,name,budget\n1,Ann,\n2,Bob,\n3,Cy,"
+      :lots => "lot,title,opening,reserve\n1,Harbour,500,"
+      :written => "lot,paddle,maximum,received\n{rows.join("\n")}"
+      else => "lot,paddle,amount,via\n" + room.map(amount => "1,3,{amount},room").join("\n")
+    },
+  )
+}
+
+fn single_spaced(text: Str) -> Text { text.words().list().join(" ") }
+
+test "a raised bid wins, whichever of its rows comes first in the file" {
+  records = with_written(each([anns_first, anns_raise], [anns_raise, anns_first]), [600, 800])
+  expect story(records) == "+1:500 3:600 +1:700 3:800 +1:900"
+  expect screen(records, "\r").contains("Sold to Ann for £900.")
+  opening = single_spaced(screen(records, ""))
+  expect opening.contains("1 written bid.") and opening.contains("Ann raised £900")
+  expect opening.count("Ann") == 1
+  expect saved(records).keys() == ["paddle-3.txt"]
+}
+
+test "a raised bid that loses is explained once" {
+  letter =
+    unwrapped(saved(with_written([anns_first, anns_raise], [600, 800, 1000]))["paddle-1.txt"])
+  expect letter.count("Lot 1:") == 1
+  expect letter.contains(
+    "It sold for £1,000. That is above your written maximum of £900. "
+      + "You had raised your maximum from £600 to £900."
+  )
+}
+
+test "a raise doesn't cost a client her place" {
+  records = with_written([anns_raise, "1,2,700,2026-12-02 09:00", "1,1,700,2026-12-01 09:00"])
+  expect story(records) == "+1:500 +2:600 +1:700"
+  expect screen(records, "\r").contains("Sold to Ann for £700.")
+  expect screen(records, "").cut_text("Ann").1 is some(below) and below.contains("Bob")
+}
+
+test "a client doesn't lose to an equal raise that came after his bid" {
+  records = with_written([anns_first, anns_raise, "1,2,900,2026-12-02 09:00"])
+  expect screen(records, "\r").contains("Sold to Bob for £900.")
+  expect screen(records, "").cut_text("Ann").1 is some(below) and below.contains("Bob")
+}
+
+test "a raise and a rival's bid of the same time rank in the order of their rows" {
+  bobs = "1,2,900,2026-12-03 09:00"
+  expect screen(with_written([anns_first, bobs, anns_raise]), "\r")
+    .contains("Sold to Bob for £900.")
+  expect screen(with_written([anns_raise, bobs, anns_first]), "\r")
+    .contains("Sold to Ann for £900.")
+}
+
+test "a budget binds a bid that was raised twice" {
+  var records = with_written([anns_first, anns_raise, "1,1,700,2026-12-02 09:00"], [600, 800])
+  records.bidders[1].budget = 700
+  expect unwrapped(saved(records)["paddle-1.txt"]).contains(
+    "It sold for £800. Your written maximum was £900, but only £700 of your budget was available. "
+      + "The price went above that, and we never bid past a budget. "
+      + "You had raised your maximum from £600 to £900."
+  )
+}
+
+test "a raised bid goes straight to a reserve that its first maximum didn't meet" {
+  var records = with_written([anns_first, anns_raise])
+  records.lots[0].reserve = 800
+  expect story(records) == "+1:800" and screen(records, "\r").contains("Sold to Ann for £800.")
+}
+
+test "a log's written rows may go up to a raised maximum, and no further" {
+  written: List<(Paddle, prices.Amount)> = [(1, 600), (1, 900)]
+  var rows: List<(Paddle, prices.Amount)> = [(3, 500), (1, 600), (3, 700), (1, 800)]
+  within = sale_with_log([sold(logged(written, rows), 1, 800)])
+  expect story(within) == "3:500 1:600 3:700 1:800" and reasons(within) == [[]]
+
+  rows.extend([(3, 900), (1, 1000)])
+  over = sale_with_log([sold(logged(written, rows), 1, 1000)])
+  expect reasons(over) == [[:differs, :refused_row]]
+  expect screen(over, "\r").contains("Refused: it's over their maximum of £900.")
 }
 
 // What the results alone say that a note to this reader must report, in the note's order.

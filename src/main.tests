@@ -116,6 +116,22 @@ test "a mistake in the log or the results names its file, and any line" {
   expect main() == 1 and Log.lines == ["lotwon: {complaint}"]
 }
 
+test "a second written row that isn't a raise is reported with its line, and what's wrong" {
+  run_as_written()
+  (row, fault) = each(
+    ("600,2026-12-03 09:00", "the later one's maximum isn't higher"),
+    ("550,2026-12-03 09:00", "the later one's maximum isn't higher"),
+    ("900,2026-12-01 09:00", "they were received at the same time"),
+  )
+  io.save(
+    "sale/written.csv",
+    "lot,paddle,maximum,received\n1,11,600,2026-12-01 09:00\n1,11,{row}\n",
+  )
+  expect main() == 1
+  expect Log.lines
+    == ["lotwon: written.csv, line 3: paddle 11 has two written bids on lot 1, and {fault}"]
+}
+
 test "a wrong command line exits with 2" {
   Env.arguments = []
   expect main() == 2

@@ -174,13 +174,17 @@ fn add_written(edit lots: Map<Text, Lot>, bidders: Map<Paddle, Bidder>, text: St
     received = parse_received(row.received)
       else fail BadRow { message: "received must be a date and time, such as 2026-12-01 09:15" }
 
-    // Only the clerk knows which of the two the client meant.
-    if lot.written.has_bid_from(row.paddle) {
-      fail BadRow { message: "paddle {row.paddle} already has a written bid on lot {row.lot}" }
-    }
-
     bid = WrittenBid { paddle: row.paddle, maximum: row.maximum, received }
-    lot.written.add(bid) catch _ { panic("a client's only bid has nothing to clash with") }
+    lot.written.add(bid) catch clash {
+      fault = match clash {
+        :same_time => "they were received at the same time"
+        :not_higher => "the later one's maximum isn't higher"
+      }
+
+      fail BadRow {
+        message: "paddle {row.paddle} has two written bids on lot {row.lot}, and {fault}",
+      }
+    }
   })
 }
 

@@ -92,8 +92,16 @@ test "records that don't fit together are refused, with their line" {
   expect complaint(:live, "2,9,100,room") == "2: paddle 9 isn't in bidders.csv"
   expect complaint(:written, "9,1,100,2026-12-01 09:15") == "2: lot 9 isn't in lots.csv"
   expect complaint(:written, "2,9,100,2026-12-01 09:15") == "2: paddle 9 isn't in bidders.csv"
-  expect complaint(:written, "2,1,100,2026-12-01 09:15\n2,1,200,2026-12-02 09:15")
-    == "3: paddle 1 already has a written bid on lot 2"
+}
+
+test "a client's second written bid on a lot has to be a raise" {
+  first = "2,1,100,2026-12-01 09:15"
+  two = "3: paddle 1 has two written bids on lot 2, and"
+  expect complaint(:written, "{first}\n2,1,200,2026-12-02 09:15") == "accepted"
+  expect complaint(:written, "{first}\n7A,1,50,2026-12-01 09:15") == "accepted"
+  expect complaint(:written, "{first}\n{first}") == "{two} they were received at the same time"
+  expect complaint(:written, "{first}\n2,1,200,2026-11-30 09:15")
+    == "{two} the later one's maximum isn't higher"
 }
 
 test "a cell that makes no sense is refused, with its column" {
