@@ -55,12 +55,10 @@ fn Facts.missed_reserve(self, amount: Int) -> Bool {
 
 fn Facts.lost_to_earlier_bid(self) -> Bool {
   winner = @winner else return false
-  bids = @lot.written.bids
+  bids = @lot.written.bids.filter(bid => bid.maximum >= winner.amount)
   mine = bids.find_where(bid => bid.paddle == @reader) else return false
   theirs = bids.find_where(bid => bid.paddle == winner.paddle) else return false
-  winner.channel is :written
-    and (bids[theirs].received, theirs) < (bids[mine].received, mine)
-    and bids[theirs].maximum >= winner.amount
+  winner.channel is :written and (bids[theirs].received, theirs) < (bids[mine].received, mine)
 }
 
 // Something that a note may say, and whether the records bear it out.
@@ -169,12 +167,18 @@ fn Facts.is_owed_a_reason(self, step: Step, offers: [Step]) -> Bool {
 
 // Something that the reader may ask about a lot. If `is_owed`, the note has to answer it.
 type Question { topic: Topic, answers: List<Statement>, is_owed: Bool = true }
-type Topic = outcome | maximum | offer
+type Topic = outcome | maximum | raise | offer
 
 fn Facts.questions(self) -> List<Question> {
   var questions: List<Question> = [Question { topic: :outcome, answers: @about_result() }]
-  if @lot.written.bids.first_where(bid => bid.paddle == @reader) is some(mine) {
-    questions.push(Question { topic: :maximum, answers: @about_maximum(mine.maximum) })
+  mine = @lot.written.bids.filter(bid => bid.paddle == @reader)
+  if mine.min_by(bid => bid.received) is some(first)
+      and mine.max_by(bid => bid.received) is some(latest) {
+    questions.push(Question { topic: :maximum, answers: @about_maximum(latest.maximum) })
+    raised = "You had raised your maximum from {pounds(first.maximum)} to {pounds(latest.maximum)}."
+    if mine.size > 1 {
+      questions.push(Question { topic: :raise, answers: [(raised, true)] })
+    }
   }
 
   offers = @steps.filter(step => step.bid.paddle == @reader and step.bid.channel is not :written)
@@ -195,6 +199,10 @@ fn Facts.faults(self, paragraph: Str, edit times_said: Map<(Topic, Int), Int>) -
       if not (is_true and paragraph.contains(words)) { continue }
       count += 1
       is_answered = true
+      if question.topic is :raise and not paragraph.ends_with(words) {
+        faults.push("the raise doesn't come last")
+      }
+
       unexplained = unexplained.replace(words, "")
     }
 
@@ -223,6 +231,7 @@ test "each lost lot is in the note with its reason, and every sentence about it 
           == (paddles.has(reader) and played[at].outcome.winner?.paddle != reader)
         (paragraph, _) = (rest else continue).cut('\n')
         has_lost = true
+        expect text.count("Lot {lot.number}:") == 1
         faults = Facts(reader, records, played, at).faults(paragraph, edit times_said)
         expect (seed, paragraph, faults) == (seed, paragraph, List<Text>())
       }
@@ -232,8 +241,8 @@ test "each lost lot is in the note with its reason, and every sentence about it 
   }
 
   // The sales are varied enough to call for every sentence, though three are only said with a log.
-  expect times_said.size == 21
-  expect times_said.count((_, count) => count > 0) == if has_log { 21 } else { 18 }
+  expect times_said.size == 22
+  expect times_said.count((_, count) => count > 0) == if has_log { 22 } else { 19 }
 }
 
 test "a note lists just the lots that its reader bought, at their prices" {

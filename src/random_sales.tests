@@ -66,11 +66,31 @@ fn some_lot(edit rng: random.Rng) -> Lot {
   }
 }
 
+// Makes some of the bids raises, by adding earlier and lower rows for their clients.
+fn with_earlier_rows(edit rng: random.Rng, bids: [WrittenBid]) -> List<WrittenBid> {
+  var rows = List<WrittenBid>()
+  for bid in bids {
+    var row = bid
+    rows.push(row)
+    while row.maximum > 200 and rng.below(3) == 0 {
+      row.maximum -= 50 * (1 + rng.below(4))
+      row.received -= 1h * (1 + rng.below(2))
+      rows.push(row)
+    }
+  }
+
+  rows
+}
+
 pub fn random_sale(seed: Int) -> Sale {
   var rng = random.new(seed)
   var records = samples.sale_of(List.filled_by(3, _ => some_lot(edit rng)))
   records.increments = some_increments(edit rng)
   for _, edit bidder in records.bidders { bidder.budget = some_budget(edit rng) }
+  for edit lot in records.lots {
+    lot.written = samples.book_of(with_earlier_rows(edit rng, lot.written.bids))
+  }
+
   records
 }
 

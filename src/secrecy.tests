@@ -1,6 +1,7 @@
 // Changes the secrets of thousands of small sales, and checks that the notes stay the same.
 import random
 import ./bidding { Paddle }
+import ./book { WrittenBid }
 import ./disclosure
 import ./note
 import ./random_sales { random_sale, random_sale_with_log, sales_per_test }
@@ -36,7 +37,7 @@ test "nobody else's note changes if an unspent maximum is raised" {
     var raised = copy records
     for at, played in replay.play(records) {
       var bids = copy records.lots[at].written.bids
-      edit bid = bids.first_where(each => each.paddle == keen) else continue
+      edit bid = bids.last_where(each => each.paddle == keen) else continue
       has_won =
         played.outcome.winner is some(won) and won.paddle == keen and won.amount <= bid.maximum
       was_held_back = played.auction.budget_left(keen) is some(left) and left <= bid.maximum
@@ -47,6 +48,26 @@ test "nobody else's note changes if an unspent maximum is raised" {
     for reader in 1..=4 {
       if reader != keen { expect note_to(reader, raised) == note_to(reader, records) }
     }
+  }
+}
+
+test "a raise that the winner didn't need changes no step, and nobody else's note" {
+  for seed in 0..sales_per_test {
+    records = random_sale(seed)
+    played = replay.play(records)
+    var raised = copy records
+    for at, edit lot in raised.lots {
+      if played[at].outcome.winner is some(won) and won.channel is :written {
+        lot.written.add(WrittenBid {
+          paddle: won.paddle,
+          maximum: 7777,
+          received: Moment.epoch() + 9h,
+        })
+      }
+    }
+
+    expect replay.play(raised).map(lot => lot.outcome) == played.map(lot => lot.outcome)
+    for reader in 1..=4 { expect note_to(reader, raised) == note_to(reader, records) }
   }
 }
 
@@ -81,8 +102,12 @@ fn redraw(secret: Secret, edit records: Sale, owner: Paddle, edit rng: random.Rn
     :budget => records.bidders[owner].budget = random_sales.some_budget(edit rng)
     :maximum => {
       var bids = copy records.lots[at].written.bids
-      edit bid = bids.first_where(each => each.paddle == owner) else return
-      bid.maximum = random_sales.some_amount(edit rng)
+      edit bid = bids.last_where(each => each.paddle == owner) else return
+      (maximum, received) = (random_sales.some_amount(edit rng), bid.received)
+      bid.maximum = maximum
+
+      // An earlier row has to go if this one no longer raises it.
+      bids.retain(row => row.paddle != owner or row.received == received or row.maximum < maximum)
       records.lots[at].written = samples.book_of(bids)
     }
   }
@@ -117,13 +142,14 @@ fn sale_with_unspent(secret: prices.Amount, way: Int) -> Sale {
     4 => samples.sale_with_log([
       samples.logged([(1, 700), (2, secret)], [(3, 500), (2, 600), (1, 700), (2, 800)]),
     ])
+    5 => samples.sale_of([samples.lot([(2, 600), (1, 500), (1, 700), (2, secret)])])
     else => samples.sale_of([samples.lot([(2, 9000), (1, 800)])], [(2, secret)])
   }
 }
 
 // The proof would say little if few sales met its conditions.
 test "the proof covers a limit that won, was jumped over or was held back" {
-  way = each(0..6)
+  way = each(0..7)
   (a, b) = (sale_with_unspent(800, way), sale_with_unspent(7777, way))
   claim has_same_catalogue(a, b) and has_same_affairs(1, a, b)
   claim differ_only_in_unspent(play(a), play(b))
