@@ -467,7 +467,9 @@ pub spec fn Auction.is_settled(self, standing: Bid?) -> Bool {
   every at, order in @book {
     (if order.allows(@terms.asking(standing?.amount)) { standing?.paddle == order.paddle })
       and if standing is some(bid) and bid.channel is :written and order.allows(bid.amount) {
-        any held in 0..=at { @book[held].paddle == bid.paddle }
+        any held in 0..=at {
+          @book[held].paddle == bid.paddle and @book[held].allows(bid.amount)
+        }
       }
   }
 }
@@ -478,15 +480,12 @@ pub spec fn Auction.could_buy(self, at: Int) -> Bool {
   order.allows(@terms.opening) and order.allows(@terms.reserve else 0)
 }
 
-// Nobody who could buy the lot is stuck in the lead below the reserve, since whoever leads there
-// is ahead of them in the book.
+// Nobody who could buy the lot is stuck in the lead below the reserve, or could take over there.
 spec fn Auction.reserve_is_in_reach(self, standing: Bid?) -> Bool {
   bid = standing else return true
-  every at in 0..@book.size {
+  every at, order in @book {
     if @could_buy(at) and bid.amount < (@terms.reserve else 0) {
-      any held in 0..at {
-        @book[held].paddle == bid.paddle and @book[held].allows(bid.amount)
-      }
+      bid.paddle != order.paddle and not @has_priority(Bid { ..bid, paddle: order.paddle })
     }
   }
 }

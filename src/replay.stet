@@ -154,16 +154,18 @@ pub spec fn is_replay(played: [PlayedLot], records: Sale) -> Bool {
   }
 }
 
-// The price is over the maximum or the budget of each written bid that came before the winner's.
+// The winner had left a maximum that covers the price by the time of any written bid that could pay
+// it. Each of a client's rows counts, so a raise neither loses their place nor takes anyone else's.
 pub spec fn passes_nobody_over(winner: Bid, sale: Sale, lot: Lot, earlier: [PlayedLot]) -> Bool {
-  every won in lot.written.bids {
-    every lost in lot.written.bids {
-      if won.paddle == winner.paddle and lost.received < won.received {
-        winner.amount > lost.maximum
-          or (sale.budget_of(lost.paddle) is some(budget)
-            and bill(lost.paddle, earlier) + winner.amount > budget)
+  every lost in lot.written.bids {
+    winner.amount > lost.maximum
+      or (sale.budget_of(lost.paddle) is some(budget)
+        and bill(lost.paddle, earlier) + winner.amount > budget)
+      or any won in lot.written.bids {
+        won.paddle == winner.paddle
+          and won.maximum >= winner.amount
+          and won.received <= lost.received
       }
-    }
   }
 }
 

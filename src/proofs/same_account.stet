@@ -92,6 +92,8 @@ proof fn own_limits(
   claim replay.is_left(auction.budget_left(reader), records, reader, earlier)
   claim auction.book.first_where(order => order.paddle == reader)?.maximum
     == lot.written.bids.first_where(bid => bid.paddle == reader)?.maximum
+  claim auction.book.last_where(order => order.paddle == reader)?.maximum
+    == lot.written.bids.last_where(bid => bid.paddle == reader)?.maximum
 }
 
 proof fn same_lots_lost(
