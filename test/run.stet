@@ -158,6 +158,28 @@ fn replay_a_huge_sale() {
   drive([("/10000\r\r", "Sold to Client 0 for £1,000,000,000."), ("s", "Saved 100 notes")])
 }
 
+// On each of 10,000 lots, ten clients raise twice, to the same maximum. The rows are latest first.
+fn replay_a_huge_sale_of_raises() {
+  var bidders = "paddle,name,budget\n", lots = "lot,title,opening,reserve\n"
+  var written = "lot,paddle,maximum,received\n"
+  for paddle in 0..100 { bidders.add("{paddle},Client {paddle},\n") }
+  for lot in 1..=10_000 {
+    lots.add("{lot},Picture,100,\n")
+    for day in reverse 1..4 {
+      for at in 0..10 {
+        written.add("{lot},{(lot + at) % 100},{1000 * day},2026-12-0{day} 09:15\n")
+      }
+    }
+  }
+
+  copy_sample()
+  io.save("sale/bidders.csv", bidders)
+  io.save("sale/lots.csv", lots)
+  io.save("sale/written.csv", written)
+  io.save("sale/live.csv", "lot,paddle,amount,via\n")
+  drive([("", "raised"), ("\r", "Sold to Client 1 for £3,000."), ("s", "Saved 100 notes")])
+}
+
 // The log has 300,000 rows, from 20,000 bidders. Each of its 10,000 lots is queried but the first.
 fn check_a_huge_log() {
   var bidders = "paddle,name,budget\n", lots = "lot,title,opening,reserve\n"
@@ -212,6 +234,7 @@ fn main() {
   cut_a_save_short(:hup)
   cut_a_save_short(:kill)
   replay_a_huge_sale()
+  replay_a_huge_sale_of_raises()
   refuse_an_endless_lot(9_999_999_999)
   refuse_an_endless_lot(1_000_000_000_000_000_000)
   check_the_log_against_the_results()
