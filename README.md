@@ -42,7 +42,7 @@ numbers in plain digits. A mistake is reported with its file and line.
 | increments.csv | from, step | In rising order, starting from 0 |
 | bidders.csv | paddle, name, budget | One paddle number for each person. The budget may be empty |
 | lots.csv | lot, title, opening, reserve | In the order sold. The reserve may be empty |
-| written.csv | lot, paddle, maximum, received | Received as in `2026-12-01 09:15` |
+| written.csv | lot, paddle, maximum, received | Received as in `2026-12-01 09:15`. A raise is another row |
 | live.csv | lot, paddle, amount, via | In the order made, via `room` or `telephone` |
 
 It may also have these two.
@@ -55,6 +55,25 @@ It may also have these two.
 NOTES.md has the saleroom's rules. A sale of 10,000 lots and 300,000 bids opens in under a second.
 Every price step is kept in memory, which takes up to 50 MB for each million. A sale of more than
 ten million steps is refused, with the number of the lot that took it past that.
+
+## Recording a raise
+When a client raises a maximum, leave their row in written.csv as it is. Add another, anywhere in
+the file, with the new maximum and the time of their call:
+
+    lot,paddle,maximum,received
+    1,11,600,2026-12-01 09:00
+    1,11,900,2026-12-03 09:00
+
+The house bids up to the latest maximum. The lot lists the client once, where their first row puts
+them, marked "raised". If they lose the lot, its paragraph in their note ends "You had raised your
+maximum from £600 to £900."
+
+In a tie, the client keeps the place that they had, at the prices that they already covered. Above
+those they rank from the time of the raise. So against a bid left on 2 December, this client has
+priority up to £600, and the other has it at any higher price that both cover.
+
+The sale is refused if two of a client's rows on one lot have the same time, or if the later one's
+maximum isn't higher. There's no way to lower or withdraw a bid.
 
 ## Checking a sale against its log and results
 **Without a log, the order of bids is a reconstruction.** The replay runs the written bids first,
@@ -92,7 +111,9 @@ shown has at most ten million steps. They don't rule out a panic. They hold with
 except where they say.
 
 **Limits**
-- The house never bids past a client's maximum.
+- The house never bids past a client's latest maximum.
+- Each of a client's written bids on a lot is later and higher than their last. The lot's book takes
+  any bid that keeps that true, and no other.
 - No bid is taken that's over its bidder's remaining budget, and nobody's purchases add up to more
   than their budget.
 - The house never bids on top of a client's own bid. A live bidder can do so only to come up to
@@ -100,7 +121,8 @@ except where they say.
 
 **Who wins, and for how much**
 - A written bid never wins at a price that one received earlier could pay. Of two with the same
-  time, the one that was entered first counts as earlier.
+  time, the one that was entered first counts as earlier. A client who raised counts from the
+  earliest of their rows that covers the price.
 - A written bid never loses while its maximum and its remaining budget both cover a step price above
   the hammer price.
 - The asking price is the lowest step price above the standing bid, or the reserve if that comes
@@ -139,9 +161,11 @@ except where they say.
   anything that covers the price, and a loser's anything that gives the same yes or no to the
   reserve and to each price that was asked or bid. Every step, and everyone else's note, would be
   the same. For a budget, that has to hold on each lot that its owner bid on. With a log, a limit
-  also has to give the same answer to each of its owner's written rows.
+  also has to give the same answer to each of its owner's written rows. Each row of a raised bid
+  counts here as a maximum of its own.
 - Everyone who lost a lot in the replay has a draft unless their note is held, and nobody else does.
-  It's written from a true and complete list of the lots that they lost and bought.
+  It's written from a true and complete list of the lots that they lost and bought. That has each
+  lost lot once, with their latest maximum, and their first if they raised it.
 - A save that succeeds has written each of those drafts, and held.txt if any note is held. The
   program writes no other file.
 - A save renames its folder only after each of those files has been written without a failure.
@@ -153,13 +177,15 @@ as a maximum that was bid in full. Titles are quoted as they are, even if they n
 ## What's only tested
 - The wording of the notes. In 2,000 random sales, and 2,000 more with logs, every sentence about a
   lost lot is checked against the records, and none of its reasons may be missing. The sales vary in
-  openings, increments, reserves, budgets, times received, and room and telephone bids. The saved
-  folders of 500 with logs are read back, and compared with their results.
+  openings, increments, reserves, budgets, times received, raises, and room and telephone bids. The
+  saved folders of 500 with logs are read back, and compared with their results.
 - That without a log a written bid pays the very least that would win, which is compared with a
   plain model.
+- That a further raise by a written bid that won anyway changes no step and no note.
 - That a sale is refused as too long only if it is, and that the right lot is named.
 - Reading the files. That includes the times received, entering written bids in the order of their
-  rows, refusing increments that aren't in rising order, and that every lot has one result.
+  rows, which mistake is named for a row that isn't a raise, refusing increments that aren't in
+  rising order, and that every lot has one result.
 - The screen and its commentary, including what's called a short step, the marks and the counts.
 - The names of the saved files and folders, and what an unfinished save leaves. A save is tried with
   a failure, a kill and a power cut at each point on a simulated disk, and the built program gets a
