@@ -162,7 +162,8 @@ except where they say.
   reserve and to each price that was asked or bid. Every step, and everyone else's note, would be
   the same. For a budget, that has to hold on each lot that its owner bid on. With a log, a limit
   also has to give the same answer to each of its owner's written rows. Each row of a raised bid
-  counts here as a maximum of its own.
+  counts here as a maximum of its own, and one of the winner's that's below the price is treated
+  like a loser's.
 - Everyone who lost a lot in the replay has a draft unless their note is held, and nobody else does.
   It's written from a true and complete list of the lots that they lost and bought. That has each
   lost lot once, with their latest maximum, and their first if they raised it.
