@@ -106,11 +106,11 @@ for the clerk in held.txt:
     paddle 23: lot 3
 
 ## What's proved
-The proofs start from the sale as it was loaded. They show that its replay ends, and that one that's
-shown has at most ten million steps. They don't rule out a panic. They hold with or without a log,
-except where they say.
+The proofs are about the replay of the sale as it was loaded, which may differ from what happened in
+the saleroom. They hold with or without a log, except where they say. They don't rule out a panic.
 
 **Limits**
+- Every replay ends, and none of more than ten million steps is shown.
 - The house never bids past a client's latest maximum.
 - Each of a client's written bids on a lot is later and higher than their last. The lot's book takes
   any bid that keeps that true, and no other.
@@ -120,16 +120,18 @@ except where they say.
   the reserve.
 
 **Who wins, and for how much**
-- A written bid never wins at a price that one received earlier could pay. Of two with the same
-  time, the one that was entered first counts as earlier. A client who raised counts from the
-  earliest of their rows that covers the price.
+
+Of two written bids, the earlier is the one received first, or entered first if their times are the
+same. At each price, a client who raised counts from the earliest of their rows that covers it.
+
+- A written bid never wins at a price that an earlier one could pay.
 - A written bid never loses while its maximum and its remaining budget both cover a step price above
   the hammer price.
 - The asking price is the lowest step price above the standing bid, or the reserve if that comes
   sooner. With no bid yet, it's the opening price.
 - The house bids exactly the asking price. It bids more only to go to the reserve, and less only to
   take over from a later written bid at the same price. Unless a log's row names the client, it bids
-  for the earliest who can pay and doesn't lead.
+  for the earliest who doesn't lead and can pay the asking price, or in a takeover the standing one.
 - Without a log, a written bid that wins pays the opening price, the reserve, a price that another
   written bid was good for, or at most the next step price over a live bid or an earlier written one.
 - Every live bid is heard once, in order. Without a log, that's when the house has nothing to add.
@@ -152,18 +154,21 @@ except where they say.
   That held.txt has the right line for each held note is only tested.
 
 **Notes**
-- A note depends only on the catalogue and increments, its reader's own name, bids and budget, how
-  their live bids were answered and at what price, and how each lot ended: the hammer price,
-  whether it was theirs, and whether it came in writing, from the room or by telephone. With a log,
-  it also depends on whether they held the bid just before the last one. While those stay the same,
-  no reserve and nobody else's name, maximum or budget changes a letter of it.
-- An unspent maximum or budget doesn't show through those facts either. The winner's could be
-  anything that covers the price, and a loser's anything that gives the same yes or no to the
-  reserve and to each price that was asked or bid. Every step, and everyone else's note, would be
-  the same. For a budget, that has to hold on each lot that its owner bid on. With a log, a limit
-  also has to give the same answer to each of its owner's written rows. Each row of a raised bid
-  counts here as a maximum of its own, and one of the winner's that's below the price is treated
-  like a loser's.
+- No reserve, and nobody else's name, maximum or budget, changes a letter of a note while these
+  facts stay the same:
+  - the catalogue and the increments;
+  - its reader's own name, bids and budget;
+  - how their live bids were answered, and at what price;
+  - each lot's hammer price, whether they won it, and whether the winning bid came in writing, from
+    the room or by telephone;
+  - with a log, whether they held the bid just before the last one. Working that out is only tested.
+- An unspent maximum or budget doesn't show through those facts either. It could be another amount,
+  and every step and everyone else's note would be the same, so long as on each lot:
+  - the winner's still covers the hammer price;
+  - a loser's gives the same yes or no to the reserve, and to each price that was asked or bid. So
+    does any maximum of the winner's that was below the hammer price, such as one that they raised;
+  - anyone's budget gives the same yes or no to each of their own live bids, even a refused one.
+    With a log, their maximum and budget do the same for each of their written rows.
 - Everyone who lost a lot in the replay has a draft unless their note is held, and nobody else does.
   It's written from a true and complete list of the lots that they lost and bought. That has each
   lost lot once, with their latest maximum, and their first if they raised it.
@@ -191,3 +196,4 @@ as a maximum that was bid in full. Titles are quoted as they are, even if they n
 - The names of the saved files and folders, and what an unfinished save leaves. A save is tried with
   a failure, a kill and a power cut at each point on a simulated disk, and the built program gets a
   hang-up and a kill.
+- That a save looks each bidder up correctly in the list of held notes. The list itself is proved.
