@@ -36,15 +36,18 @@ I saw each of these, and none breaks a written rule.
 2. **A correction made while the program is open is ignored, with no warning.** I changed the buyer
    in results.csv to Ann, and pressed `s`. The top line still said "All lots agree", and Ann's saved
    note said that she'd lost. Neither README.md nor the screen says to restart after an edit.
-3. **A live bidder can lose to a lower bid.** Cy bids £600 and then £1,000, and Bob bids £700. Cy's
-   second bid is refused because he leads, so Bob wins at £700. Without a log, a refusal may come
-   only from the reconstructed order, but the note gives it as a fact.
-4. **Some mistakes in the files go unnoticed.** A bidders.csv that's cut short in its last budget is
+3. **Without a log, a note can call a bid refused that was taken,** even if the results agree.
+   README.md warns of this. Ann leaves £900 and Bob £700, and the room hears Ann £500, Cy £600 and
+   Ann £700. Nothing is held, and Cy is told that his £600 "could not be taken, because the bidding
+   had already reached £700".
+4. **A live bidder can lose to a lower bid.** Cy bids £600 and then £1,000, and Bob bids £700. Cy's
+   second bid is refused because he leads, so Bob wins at £700.
+5. **Some mistakes in the files go unnoticed.** A bidders.csv that's cut short in its last budget is
    read as a smaller budget, and the note says "only £65 of your budget was available". Where file
    names are case-sensitive, Results.csv is ignored, so nothing is queried and no note is held.
-5. **A very large save freezes the screen,** with no sign of progress, and Ctrl-C doesn't stop it.
+6. **A very large save freezes the screen,** with no sign of progress, and Ctrl-C doesn't stop it.
    With 10,000 lots and 300,000 bids, 2,000 notes took 4 s, 20,000 took 25 s and 94,000 took 109 s.
-6. **A file can't be a link to one outside the sale's folder,** such as an increments.csv that all
+7. **A file can't be a link to one outside the sale's folder,** such as an increments.csv that all
    sales share. The sale is refused, with advice about package.stet that a clerk can't use.
 
 ### What I tried
