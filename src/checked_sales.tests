@@ -138,6 +138,66 @@ test "a budget follows the replay, and a recorded buyer who never bid is held to
   expect files.keys() == ["held.txt"] and files["held.txt"] == "paddle 1: lot 1\npaddle 4: lot 1\n"
 }
 
+// The paragraph on the one lot that this bidder lost, as it's saved.
+fn told(paddle: Paddle, records: Sale) -> Text {
+  letter = unwrapped(saved(records)["paddle-{paddle}.txt"])
+  (_, rest) = letter.cut_text("Lot 1: Harbour ")
+  (rest else "").cut_text("  Yours sincerely").0
+}
+
+fn paddles_told_of(figure: Str, records: Sale) -> List<Int> {
+  files = saved(records)
+  [1, 2, 3, 4].filter(paddle => (files.get("paddle-{paddle}.txt") else "").contains(figure))
+}
+
+const outbid_at_500 =
+  "It sold for £1,000. Your offer of £500 in the room was below the price that it sold for."
+
+test "without a log, no note quotes a reserve that the replay went straight to" {
+  records = sale_of([sold(lot([(1, 2000)], [(4, 500), (3, 700), (3, 900)], reserve: 850), 1, 1000)])
+  expect told(4, records) == outbid_at_500
+  expect paddles_told_of("£850", records) == []
+}
+
+test "with a log, a note quotes the standing bid that the room heard" {
+  rows: List<(Paddle, prices.Amount)> = [
+    (4, 500),
+    (1, 600),
+    (3, 700),
+    (1, 800),
+    (4, 600),
+    (3, 900),
+    (1, 1000),
+  ]
+  expect told(4, sale_with_log([sold(logged([(1, 2000)], rows, reserve: 850), 1, 1000)])).ends_with(
+    "Your offer of £600 in the room could not be taken, because the bidding had already reached £800."
+  )
+}
+
+test "without a log, no note quotes a rival's maximum that the replay ran up to" {
+  records = sale_of([sold(lot([(1, 2000), (2, 700)], [(4, 500), (3, 900)]), 1, 1000)])
+  expect told(4, records) == outbid_at_500
+  expect paddles_told_of("£700", records) == [2]
+  expect told(4, sale_of([lot([(1, 700), (2, 700)], [(4, 500)], reserve: 1000)]))
+    == "It was not sold. Your offer of £500 in the room was below the seller's reserve."
+}
+
+test "without a log, an offer that reached the hammer price is told that it stood" {
+  records = sale_of([sold(lot([(1, 900), (2, 700)], [(3, 700), (4, 750)]), 1, 700)])
+  expect told(3, records)
+    .ends_with("could not be taken, because the bidding had already reached £700.")
+  expect told(4, records).ends_with("fell short of the next bid over the standing bid of £700.")
+}
+
+test "without a log, a bidder isn't told at what price she already held the bid" {
+  beaten = "It sold for £1,000. That is above your written maximum of £900."
+  expect told(1, sale_of([lot([(1, 900)], [(1, 1000), (3, 1000)], reserve: 850)]))
+    == "{beaten} Your offer of £1,000 in the room could not be taken, because you already held the "
+      + "bid. That bid was later outbid."
+  expect told(1, sale_of([lot([(1, 900)], [(1, 900), (3, 1000)], reserve: 850)]))
+    == "{beaten} Your offer of £900 in the room was below the price that it sold for."
+}
+
 // Ann leaves £600 on 1 December, and raises it to £900 on the 3rd.
 const anns_first = "1,1,600,2026-12-01 09:00"
 const anns_raise = "1,1,900,2026-12-03 09:00"
