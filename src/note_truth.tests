@@ -245,6 +245,47 @@ test "each lost lot is in the note with its reason, and every sentence about it 
   expect times_said.count((_, count) => count > 0) == if has_log { 22 } else { 19 }
 }
 
+// The reader's own offers, maximums and remaining budget, and the prices that everyone knows.
+fn Facts.known_figures(self) -> List<Int> {
+  var figures: List<Int> = [@lot.opening, @left]
+  for bid in @lot.written.bids {
+    if bid.paddle == @reader { figures.push(bid.maximum) }
+  }
+
+  for bid in @lot.calls {
+    if bid.paddle == @reader { figures.push(bid.amount) }
+  }
+
+  if @winner is some(bid) { figures.extend([bid.amount, @one_step_over(bid.amount)]) }
+  figures
+}
+
+fn figures_in(paragraph: Str) -> List<Int> {
+  paragraph.words().filter_map(word => { word.bytes.filter(byte => byte.is_digit()).to_int() })
+}
+
+test "without a log, a lost lot's figures are its reader's own, or prices that everyone knows" {
+  var figures_seen = 0
+  for seed in 0..sales_per_test {
+    records = random_sale(seed)
+    played = replay.play(records)
+    for reader in 1..=4 {
+      text = note.draft(disclosure.account_for(reader, records, played))
+      for at, lot in records.lots {
+        (_, rest) = text.cut_text("Lot {lot.number}: {lot.title}\n")
+        (paragraph, _) = (rest else continue).cut('\n')
+        known = Facts(reader, records, played, at).known_figures()
+        figures = figures_in(paragraph)
+        unknown = figures.filter(figure => not known.has(figure))
+        expect (seed, paragraph, unknown) == (seed, paragraph, List<Int>())
+        figures_seen += figures.size
+      }
+    }
+  }
+
+  expect figures_seen >= 10 * sales_per_test
+}
+
 test "a note lists just the lots that its reader bought, at their prices" {
   for seed in 0..sales_per_test {
     records = random_sale(seed)

@@ -56,12 +56,14 @@ pub spec fn differ_only_in_unspent(a: [PlayedLot], b: [PlayedLot]) -> Bool {
   }
 }
 
-// With a log, that includes whether the reader held the bid just before the last one.
+// Only a log says what bid stood when the reader made theirs, and whether they held the bid just
+// before the last one. Without one, the replay's standing bid may be a figure that nobody heard.
 pub spec fn witnesses_same(reader: Paddle, a: [PlayedLot], b: [PlayedLot]) -> Bool {
   a.size == b.size and every at, lot in a {
     looks_same(reader, lot.outcome, b[at].outcome)
       and if lot.auction.is_logged or b[at].auction.is_logged {
         (lot.outcome.underbidder() == reader) == (b[at].outcome.underbidder() == reader)
+          and has_same_standing_bids(reader, lot.outcome, b[at].outcome)
       }
   }
 }
@@ -100,6 +102,12 @@ pub spec fn looks_same(reader: Paddle, a: Outcome, b: Outcome) -> Bool {
     and every at, step in mine_a {
       step.bid == mine_b[at].bid
         and step.move == mine_b[at].move
-        and step.before?.amount == mine_b[at].before?.amount
+        and (step.before is none) == (mine_b[at].before is none)
     }
+}
+
+pub spec fn has_same_standing_bids(reader: Paddle, a: Outcome, b: Outcome) -> Bool {
+  (mine_a, mine_b) = (live_steps(reader, a.steps), live_steps(reader, b.steps))
+  mine_a.size == mine_b.size
+    and every at, step in mine_a { step.before?.amount == mine_b[at].before?.amount }
 }

@@ -72,13 +72,14 @@ test "a raise that the winner didn't need changes no step, and nobody else's not
 }
 
 // What the reader saw for themselves: how each lot ended, and how their live bids were answered.
-// With a log, they also saw whether they held the bid just before the last one.
+// Only a log says what bid stood then, and whether they held the bid just before the last one.
 fn witnessed(reader: Paddle, records: Sale) -> Text {
   var seen = ""
   for played in replay.play(records) {
     for step in played.outcome.steps {
       if step.bid.paddle == reader and step.bid.channel is not :written {
-        seen.add("{step.move} at {step.before?.amount else 0}, ")
+        seen.add("{step.move} {step.before is none}, ")
+        if records.has_log { seen.add("at {step.before?.amount else 0}, ") }
       }
     }
 
