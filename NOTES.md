@@ -28,7 +28,9 @@ These hold with a log too.
 14. If I raised my bid and lost, my note explains that lot once, and gives my first and latest
     maximums.
 15. A sale with no raised bid shows the same screens and saves the same notes as it did before bids
-    could be raised.
+    could be raised, except where another rule here or in README.md says otherwise.
+16. Without a log, the only figures in a lost lot's explanation are my own offers, maximums and
+    remaining budget, the opening price, the hammer price and the next bid after it.
 
 ## Other rules
 - Lots are sold in the order listed. A budget counts hammer prices, with no premium or tax.
@@ -57,8 +59,12 @@ These hold with a log too.
 - Anyone who bid on a lot and didn't get it has a note, even if it went unsold or their bid was
   refused. One note covers all of their lost lots, and lists what they bought.
 - A note never says what a reserve or anyone else's budget was.
-- If an offer was refused as too low although it was above the standing bid, the note says that it
-  fell short of the next bid. It gives no figure for that bid, which might be the reserve.
+- Without a log, an offer that was refused as too low for a standing bid, or as on top of its
+  bidder's own, "was below the price that it sold for" if it was, or "was below the seller's reserve"
+  if the lot wasn't sold. Otherwise the note gives the reason for the refusal, as it does with a log,
+  but "you already held the bid" has no figure.
+- Where that reason is that an offer was too low, although it was above the standing bid, the note
+  says that it fell short of the next bid. It gives no figure for that bid, which might be the reserve.
 - Titles are public, and are quoted as they are.
 - A price that the room heard is public, even when it equals the reserve. So is whether the winning
   bid came in writing, from the room or by telephone.

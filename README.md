@@ -77,12 +77,21 @@ maximum isn't higher. There's no way to lower or withdraw a bid.
 
 ## Checking a sale against its log and results
 **Without a log, the order of bids is a reconstruction.** The replay runs the written bids first,
-but an auctioneer mixes them with the room's. So a note can call a bid refused that was taken, or
-quote the wrong price. Results catch a wrong buyer or price, but only a log gives the true order.
+but an auctioneer mixes them with the room's. The replay's standing bid may then be a reserve or a
+maximum that the room never heard, so a note gives no figure for one, except the hammer price. A
+lower offer just "was below the price that it sold for". Results catch a wrong buyer or price, but
+only a log gives the true order. These limits remain:
+
+- Without a log, a note can call a bid refused that was taken.
+- Without results, the hammer price is a reconstruction too. It may be wrong, and may be a reserve or
+  a maximum that nobody called.
+- Even with a log, a half step that the auctioneer took is called refused.
+
+The second sample has a log and results.
 
     tmp/main sample-with-log
 
-The second sample has both. A `written` row in its log is the house's bid for that client, and the
+A `written` row in its log is the house's bid for that client, and the
 house adds no bid until a lot's rows run out. Then it carries on, and the screen marks those steps
 "not in the log", as on lot 2, where Hugo Bellamy's earlier bid takes over at £700. A written row is
 refused if it's over the client's maximum or remaining budget, on top of their own bid, or at a
@@ -158,10 +167,12 @@ same. At each price, a client who raised counts from the earliest of their rows 
   facts stay the same:
   - the catalogue and the increments;
   - its reader's own name, bids and budget;
-  - how their live bids were answered, and at what price;
+  - whether the sale has a log;
+  - whether each of their live bids was taken or why not, and whether any bid stood before it;
   - each lot's hammer price, whether they won it, and whether the winning bid came in writing, from
     the room or by telephone;
-  - with a log, whether they held the bid just before the last one. Working that out is only tested.
+  - with a log, the price that stood before each of their live bids, and whether they held the bid
+    just before the last one. Working out who held it is only tested.
 - An unspent maximum or budget doesn't show through those facts either. It could be another amount,
   and every step and everyone else's note would be the same, so long as on each lot:
   - the winner's still covers the hammer price;
@@ -185,6 +196,9 @@ as a maximum that was bid in full. Titles are quoted as they are, even if they n
   lost lot is checked against the records, and none of its reasons may be missing. The sales vary in
   openings, increments, reserves, budgets, times received, raises, and room and telephone bids. The
   saved folders of 500 with logs are read back, and compared with their results.
+- That without a log, the only figures in a lost lot's paragraph are its reader's offers, maximums
+  and remaining budget, the opening price, the hammer price and the next bid after it. It's proved
+  that the facts that it's written from have no standing bid's figure.
 - That without a log a written bid pays the very least that would win, which is compared with a
   plain model.
 - That a further raise by a written bid that won anyway changes no step and no note.

@@ -9,8 +9,12 @@ import ./sale { Lot, Sale }
 // How a lot sold. `next` is what the next bid would have been.
 pub data Hammer { price: Amount, channel: Channel, next: Int }
 
-// One of the bidder's own live bids, and the price that stood when they made it.
-pub data Offer { amount: Amount, channel: Channel, stood_at: Amount?, refusal: Refusal? }
+// The bid that stood when an offer was made. Only a log says what the room heard. Without one it's
+// `unlogged`, since the replay's figure may be the reserve, or a maximum that was never bid.
+pub type Standing = no_bid | logged(Amount) | unlogged
+
+// One of the bidder's own live bids.
+pub data Offer { amount: Amount, channel: Channel, standing: Standing, refusal: Refusal? }
 
 pub data Loss {
   number: Text,
@@ -115,7 +119,7 @@ fn loss_for(paddle: Paddle, lot: Lot, played: PlayedLot) -> Loss {
     maximum: own?.maximum,
     raised_from: auction.raised_from(paddle),
     budget_left: auction.budget_left(paddle),
-    offers: played.outcome.steps.filter_map(step => offer_by(paddle, step)),
+    offers: played.outcome.steps.filter_map(step => offer_by(paddle, step, auction.is_logged)),
     was_passed_over: played.outcome.winner is some(bid)
       and bid.channel is not :written
       and own is some(order)
@@ -124,12 +128,16 @@ fn loss_for(paddle: Paddle, lot: Lot, played: PlayedLot) -> Loss {
   }
 }
 
-fn offer_by(paddle: Paddle, step: Step) -> Offer? {
+fn offer_by(paddle: Paddle, step: Step, is_logged: Bool) -> Offer? {
   if step.bid.paddle != paddle or step.bid.channel is :written { return none }
   Offer {
     amount: step.bid.amount,
     channel: step.bid.channel,
-    stood_at: step.before?.amount,
+    standing: match step.before {
+      none => :no_bid
+      some(bid) if is_logged => :logged(bid.amount)
+      some(_) => :unlogged
+    },
     refusal: if step.move is :refused(reason) { reason } else { none },
   }
 }
@@ -146,16 +154,21 @@ pub spec fn live_steps(paddle: Paddle, steps: [Step]) -> [Step] {
   steps.filter(step => step.bid.paddle == paddle and step.bid.channel is not :written)
 }
 
-pub spec fn is_true_offer(offer: Offer, step: Step) -> Bool {
+pub spec fn is_true_offer(offer: Offer, step: Step, is_logged: Bool) -> Bool {
   offer.amount == step.bid.amount
     and offer.channel == step.bid.channel
-    and offer.stood_at == step.before?.amount
+    and (match offer.standing {
+      :no_bid => step.before is none
+      :logged(price) => is_logged and step.before?.amount == price
+      :unlogged => not is_logged and step.before is not none
+    })
     and if offer.refusal is some(reason) { step.move == :refused(reason) } else { step.is_taken() }
 }
 
-pub spec fn are_offers(offers: [Offer], paddle: Paddle, steps: [Step]) -> Bool {
-  own = live_steps(paddle, steps)
-  offers.size == own.size and every at, offer in offers { is_true_offer(offer, own[at]) }
+pub spec fn are_offers(offers: [Offer], paddle: Paddle, played: PlayedLot) -> Bool {
+  own = live_steps(paddle, played.outcome.steps)
+  offers.size == own.size
+    and every at, offer in offers { is_true_offer(offer, own[at], played.auction.is_logged) }
 }
 
 pub spec fn is_true_loss(loss: Loss, paddle: Paddle, lot: Lot, played: PlayedLot) -> Bool {
@@ -169,7 +182,7 @@ pub spec fn is_true_loss(loss: Loss, paddle: Paddle, lot: Lot, played: PlayedLot
     })
     and has_true_maximums(loss, paddle, played.auction.book)
     and loss.budget_left == played.auction.budget_left(paddle)
-    and are_offers(loss.offers, paddle, played.outcome.steps)
+    and are_offers(loss.offers, paddle, played)
     and loss.was_passed_over == is_passed_over(paddle, played)
 }
 

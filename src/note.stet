@@ -130,23 +130,39 @@ fn Explainer.live(self, offer: Offer) -> Text {
   bid = "{@money(offer.amount)} {manner(offer.channel)}"
   fate = if @loss.hammer is none { "was below the seller's reserve" } else { "was later outbid" }
   refusal = offer.refusal else return "Your bid of {bid} {fate}."
-  reason: Text = match (refusal, offer.stood_at) {
+  if offer.standing is :unlogged and refusal is :too_low | :already_leading {
+    hammer = @loss.hammer else return "Your offer of {bid} was below the seller's reserve."
+    if offer.amount < hammer.price {
+      return "Your offer of {bid} was below the price that it sold for."
+    }
+  }
+
+  reason: Text = match (refusal, offer.standing) {
     (:over_budget, _) => {
       left = @loss.budget_left else panic("there's a budget to be over")
       "only {@money(left)} of your budget was available"
     }
     // With a log, an offer can be heard before an earlier written bid has taken over.
-    (:already_leading, some(price)) if @loss.hammer?.price == price => "you already held the bid, at {@money(price)}. That bid gave way to an earlier written bid for the same amount"
-    (:already_leading, some(price)) =>
+    (:already_leading, :logged(price)) if @loss.hammer?.price == price => "you already held the bid, at {@money(price)}. That bid gave way to an earlier written bid for the same amount"
+    (:already_leading, :logged(price)) =>
       "you already held the bid, at {@money(price)}. That bid {fate}"
-    (:already_leading, none) => panic("a leader has a standing bid")
+    (:already_leading, :unlogged) => "you already held the bid. That bid {fate}"
+    (:already_leading, :no_bid) => panic("a leader has a standing bid")
     (:over_maximum, _) | (:wrong_price, _) => panic("only a written row is refused for that")
-    // The next bid may have been the reserve, so it's given no figure.
-    (:too_low, some(price)) if offer.amount > price =>
-      "it fell short of the next bid over the standing bid of {@money(price)}"
-    (:too_low, some(price)) => "the bidding had already reached {@money(price)}"
-    (:too_low, none) => "it was below the opening price of {@money(@loss.opening)}"
+    (:too_low, :logged(price)) => @too_low(offer, price)
+    // It reached the hammer price and was still too low, so that's the bid that stood.
+    (:too_low, :unlogged) => @too_low(offer, @loss.hammer?.price else panic("the lot was sold"))
+    (:too_low, :no_bid) => "it was below the opening price of {@money(@loss.opening)}"
   }
 
   "Your offer of {bid} could not be taken, because {reason}."
+}
+
+// The next bid may have been the reserve, so it's given no figure.
+fn Explainer.too_low(self, offer: Offer, standing: Int) -> Text {
+  if offer.amount > standing {
+    "it fell short of the next bid over the standing bid of {@money(standing)}"
+  } else {
+    "the bidding had already reached {@money(standing)}"
+  }
 }

@@ -81,18 +81,25 @@ test "a live bidder is told why an offer wasn't taken" {
   expect told(lot([(2, 500)], [(1, 550)]))
     .ends_with("because it fell short of the next bid over the standing bid of £500.")
   expect told(lot([], [(1, 700)]), budget: 600).ends_with("only £600 of your budget was available.")
-  expect told(lot([], [(1, 500), (1, 900), (2, 600)]))
-    .ends_with("held the bid, at £500. That bid was later outbid.")
+  on_her_own = lot([], [(1, 500), (1, 900), (2, 600)])
+  expect told(on_her_own).ends_with("held the bid. That bid was later outbid.")
+  expect told_with_log(1, on_her_own).ends_with("held the bid, at £500. That bid was later outbid.")
 }
 
 test "an offer between the standing bid and the next step price fell short" {
-  expect told(lot([], [(2, 800), (3, 950), (1, 975), (2, 1000)]))
+  lost = lot([], [(2, 800), (3, 950), (1, 975), (2, 1000)])
+  expect told(lost)
+    == "It sold for £1,000. Your offer of £975 in the room was below the price that it sold for."
+  expect told_with_log(1, lost)
     == "It sold for £1,000. Your offer of £975 in the room could not be taken, because it fell "
       + "short of the next bid over the standing bid of £950."
 }
 
 test "an offer that fell short of the reserve reads as if it fell short of any other step" {
-  expect told(lot([], [(2, 500), (1, 510), (3, 900)], reserve: each(none, 520, 590)))
+  lost = lot([], [(2, 500), (1, 510), (3, 900)], reserve: each(none, 520, 590))
+  expect told(lost)
+    == "It sold for £900. Your offer of £510 in the room was below the price that it sold for."
+  expect told_with_log(1, lost)
     == "It sold for £900. Your offer of £510 in the room could not be taken, because it fell "
       + "short of the next bid over the standing bid of £500."
 }

@@ -127,12 +127,20 @@ fn Facts.about_offer(self, step: Step) -> List<Statement> {
   (amount, stood) = (step.bid.amount, step.before?.amount else 0)
   manner = if step.bid.channel is :room { "in the room" } else { "by telephone" }
   bid = "Your bid of {pounds(amount)} {manner}"
-  refused = "Your offer of {pounds(amount)} {manner} could not be taken, because"
-  held = "{refused} you already held the bid, at {pounds(stood)}. That bid"
+  offer = "Your offer of {pounds(amount)} {manner}"
+  refused = "{offer} could not be taken, because"
+  figure: Text = if @records.has_log { ", at {pounds(stood)}" } else { "" }
+  held = "{refused} you already held the bid{figure}. That bid"
   price = @winner?.amount else 0
   was_refused = not step.is_taken()
-  did_hold = was_refused and step.before?.paddle == @reader
+
+  // Without a log, the standing bid is spoken of only to someone whose offer reached the price.
+  may_cite = was_refused and (@records.has_log or (@winner is not none and amount >= price))
+  did_hold = may_cite and step.before?.paddle == @reader
+  is_just_low = was_refused and not may_cite and stood > 0 and amount <= @left
   [
+    ("{offer} was below the price that it sold for.", is_just_low and amount < price),
+    ("{offer} was below the seller's reserve.", is_just_low and @missed_reserve(amount)),
     ("{bid} was later outbid.", step.is_taken() and amount < price),
     ("{bid} was below the seller's reserve.", step.is_taken() and @missed_reserve(amount)),
     (
@@ -147,9 +155,9 @@ fn Facts.about_offer(self, step: Step) -> List<Statement> {
     ("{held} was below the seller's reserve.", did_hold and @missed_reserve(stood)),
     (
       "{refused} it fell short of the next bid over the standing bid of {pounds(stood)}.",
-      was_refused and 0 < stood < amount < @next_bid_over(stood),
+      may_cite and 0 < stood < amount < @next_bid_over(stood),
     ),
-    ("{refused} the bidding had already reached {pounds(stood)}.", was_refused and amount <= stood),
+    ("{refused} the bidding had already reached {pounds(stood)}.", may_cite and amount <= stood),
     (
       "{refused} it was below the opening price of {pounds(@lot.opening)}.",
       was_refused and amount < @lot.opening,
@@ -240,9 +248,10 @@ test "each lost lot is in the note with its reason, and every sentence about it 
     }
   }
 
-  // The sales are varied enough to call for every sentence, though three are only said with a log.
-  expect times_said.size == 22
-  expect times_said.count((_, count) => count > 0) == if has_log { 22 } else { 19 }
+  // The sales are varied enough to call for every sentence. Four are only said with a log, and two
+  // only without one.
+  expect times_said.size == 24
+  expect times_said.count((_, count) => count > 0) == if has_log { 22 } else { 20 }
 }
 
 // The reader's own offers, maximums and remaining budget, and the prices that everyone knows.

@@ -61,7 +61,8 @@ pub spec fn differ_only_in_unspent(a: [PlayedLot], b: [PlayedLot]) -> Bool {
 pub spec fn witnesses_same(reader: Paddle, a: [PlayedLot], b: [PlayedLot]) -> Bool {
   a.size == b.size and every at, lot in a {
     looks_same(reader, lot.outcome, b[at].outcome)
-      and if lot.auction.is_logged or b[at].auction.is_logged {
+      and lot.auction.is_logged == b[at].auction.is_logged
+      and if lot.auction.is_logged {
         (lot.outcome.underbidder() == reader) == (b[at].outcome.underbidder() == reader)
           and has_same_standing_bids(reader, lot.outcome, b[at].outcome)
       }

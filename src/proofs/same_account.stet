@@ -54,7 +54,7 @@ proof fn same_losses(
     prove of_a[nth].hammer == of_b[nth].hammer
     never_passed_over_without_log(reader, in_a[at])
     never_passed_over_without_log(reader, in_b[at])
-    same_offers(reader, in_a[at].outcome, in_b[at].outcome, of_a[nth].offers, of_b[nth].offers)
+    same_offers(reader, in_a[at], in_b[at], of_a[nth].offers, of_b[nth].offers)
   }
 }
 
@@ -119,9 +119,10 @@ proof fn same_bill(reader: Paddle, a: [PlayedLot], b: [PlayedLot], count: Int) {
   if count > 0 { same_bill(reader, a, b, count - 1) }
 }
 
-proof fn same_offers(reader: Paddle, a: Outcome, b: Outcome, of_a: [Offer], of_b: [Offer]) {
-  require looks_same(reader, a, b)
-  require disclosure.are_offers(of_a, reader, a.steps), disclosure.are_offers(of_b, reader, b.steps)
+proof fn same_offers(reader: Paddle, a: PlayedLot, b: PlayedLot, of_a: [Offer], of_b: [Offer]) {
+  require looks_same(reader, a.outcome, b.outcome), a.auction.is_logged == b.auction.is_logged
+  require if a.auction.is_logged { has_same_standing_bids(reader, a.outcome, b.outcome) }
+  require disclosure.are_offers(of_a, reader, a), disclosure.are_offers(of_b, reader, b)
 
   claim of_a == of_b
 }
