@@ -1,7 +1,9 @@
 // These tests run the real main on a fake terminal. Time is simulated, so waiting takes no time.
 import sockets { FakeSignals }
 import system { FakeDisk, FakeEnv, FakeLog, FakeStdin, FakeStdout }
+import tasks
 import unix { FakeTerminal }
+import extra/tui
 
 const sample_files = embed "../sample/"
 
@@ -130,6 +132,87 @@ test "a second written row that isn't a raise is reported with its line, and wha
   expect main() == 1
   expect Log.lines
     == ["lotwon: written.csv, line 3: paddle 11 has two written bids on lot 1, and {fault}"]
+}
+
+// What the dialog in the middle of the screen says, on one line.
+fn notice() -> Text {
+  var screen = tui.Pane.new(80, 24, 0)
+  _ = screen.push(Stdout.out)
+  rows = screen.frame(0).text().lines().map(line => {
+    line.char_list().first_items(64).last_items(48).map(char => "{char}").join("")
+  })
+
+  (_, inside) = rows.join(" ").cut_text("Save notes ")
+  (inside else "").cut_text("OK").0.replace("─", "").replace("[", "").words().list().join(" ")
+}
+
+// Opens sale/, and presses s `count` times. Calls `meddle` before each, with how many came before,
+// and returns what the screen said after each.
+fn save_after(count: Size, meddle: fn(Int) fails io.Error) -> List<Text> {
+  run_as_written()
+  for done in 0..count {
+    Stdin.after(10s * done + 2s, "s")
+    Stdin.after(10s * done + 8s, "\r")
+  }
+
+  Stdin.after(10s * count, "q")
+  var notices = List<Text>()
+  (_, exit_code) = tasks.all(
+    () => for done in 0..count {
+      _ = tasks.sleep(1s)
+      meddle(done)
+      _ = tasks.sleep(5s)
+      notices.push(notice())
+      _ = tasks.sleep(4s)
+    },
+    () => main(),
+  )
+  expect exit_code == 0
+  notices
+}
+
+fn refusal_for(name: Str) -> Text {
+  "{name} has changed since this sale was opened. Nothing was saved. Quit and open it again."
+}
+
+fn saves() -> List<Text> {
+  io.list_names("sale").filter(name => name.starts_with("notes"))
+}
+
+const sold_to_cy = "lot,paddle,price\n1,3,1000\n"
+const sold_to_ann = "lot,paddle,price\n1,1,900\n"
+
+// Ann's written bid of £900 loses to Cy's £1,000 in the room.
+fn save_sale_with_result() {
+  save_logged_sale()
+  io.remove("sale/log.csv")
+  io.save("sale/written.csv", "lot,paddle,maximum,received\n1,1,900,2026-12-01 09:15\n")
+  io.save("sale/live.csv", "lot,paddle,amount,via\n1,3,1000,room\n")
+  io.save("sale/results.csv", sold_to_cy)
+}
+
+test "a save is refused after a correction, until the file has its old contents again" {
+  save_sale_with_result()
+  notices = save_after(3, done => {
+    io.save("sale/results.csv", if done == 0 { sold_to_ann } else { sold_to_cy })
+  })
+
+  expect notices[0] == refusal_for("results.csv")
+  expect notices[1].starts_with("Saved 1 note in notes-1,")
+  expect notices[2].starts_with("Saved 1 note in notes-2,")
+  expect saves() == ["notes-1", "notes-2"]
+}
+
+test "a save is refused if another sale has taken the folder's name" {
+  save_sale_with_result()
+  notices = save_after(1, _ => {
+    io.rename("sale", "earlier")
+    io.make_folders("sale")
+    for (name, contents) in sample_files { io.save("sale/{name}", contents) }
+  })
+
+  expect notices == [refusal_for("increments.csv")] and saves() == []
+  expect not io.list_names("earlier").any(name => name.starts_with("notes"))
 }
 
 test "a wrong command line exits with 2" {
