@@ -215,6 +215,58 @@ test "a save is refused if another sale has taken the folder's name" {
   expect not io.list_names("earlier").any(name => name.starts_with("notes"))
 }
 
+// Makes sale/ a sale with neither results nor a log, with results, or with both.
+fn save_any_sale() {
+  match each(0..3) {
+    0 => {}
+    1 => save_sale_with_result()
+    else => save_logged_sale()
+  }
+}
+
+type Change = same_size | blank_line | emptied | removed | made_a_folder | denied
+
+// A file that the sale didn't have is added first, and then isn't removed again.
+fn make_change(change: Change, name: Str) {
+  path: Path = "sale/{name}"
+  if not io.exists(path) {
+    io.save(path, "lot,paddle\n")
+    if change is :removed { return }
+  }
+
+  text = io.read_text(path)
+  match change {
+    :same_size => io.save(path, text.upper_ascii())
+    :blank_line => io.save(path, "{text}\n")
+    :emptied => io.save(path, "")
+    :removed => io.remove(path)
+    :made_a_folder => {
+      io.remove(path)
+      io.make_folders(path)
+    }
+    :denied => Fs.denied = ["sale/{name}"]
+  }
+}
+
+test "no save starts after any change to any file that a sale has, or could have" {
+  save_any_sale()
+  (name, change) = (each(sheets.Sheet.all).file_name(), each(Change.all))
+  expect save_after(1, _ => make_change(change, name)) == [refusal_for(name)]
+  expect saves() == []
+}
+
+test "a save goes ahead if the sale's files were only written again, and others changed" {
+  save_any_sale()
+  io.save("sale/memo.txt", "Ring Ann")
+  notices = save_after(1, _ => {
+    for name in io.list_names("sale") { io.save("sale/{name}", io.read("sale/{name}")) }
+    io.remove("sale/memo.txt")
+    io.save("sale/old results.csv", sold_to_ann)
+  })
+
+  expect notices[0].starts_with("Saved ") and saves() == ["notes-1"]
+}
+
 test "a wrong command line exits with 2" {
   Env.arguments = []
   expect main() == 2
