@@ -31,6 +31,7 @@ These hold with a log too.
     could be raised, except where another rule here or in README.md says otherwise.
 16. Without a log, the only figures in a lost lot's explanation are my own offers, maximums and
     remaining budget, the opening price, the hammer price and the next bid after it.
+17. No save starts from files that have changed since I opened the sale.
 
 ## Other rules
 - Lots are sold in the order listed. A budget counts hammer prices, with no premium or tax.
@@ -71,6 +72,9 @@ These hold with a log too.
 - A save's folder is notes-N-unfinished until every note and any held.txt is in it, whole, and is
   then renamed notes-N. N is the lowest number from 1 for which neither name is taken. Nothing that
   was there before is changed or removed.
+- A sale's files are compared by their contents, once, as a save starts. One that's been written again
+  as it was doesn't count as changed. If several have changed, the first in this order is named:
+  sale, increments, bidders, lots, written, live, log and results.
 - If someone else takes the name notes-N during a save, the save finishes under the next free number.
 - A save that fails says so, and leaves what it had written, under the unfinished name. If the disk
   fails just after the rename and won't undo it, the folder keeps its new name, and has every note.

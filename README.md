@@ -32,6 +32,10 @@ A written bid is marked `can match` when it's about to take over from a later on
 Until every note is in it, a save's folder has a name like notes-1-unfinished, so that's what a save
 leaves if it fails or is cut short. Press `s` again for a whole set in a new folder.
 
+After you correct a file, quit and open the sale again. If any of the eight files below has changed
+since the sale was opened, or has appeared, gone or become unreadable, `s` names one and saves
+nothing. Other files in the folder don't count.
+
 ## A sale
 A sale is a folder of six comma-separated UTF-8 files, like those in sample/. Amounts are whole
 numbers in plain digits. A mistake is reported with its file and line.
@@ -185,6 +189,9 @@ same. At each price, a client who raised counts from the earliest of their rows 
   lost lot once, with their latest maximum, and their first if they raised it.
 - A save that succeeds has written each of those drafts, and held.txt if any note is held. The
   program writes no other file.
+- A save makes its folder only after it has read again each file that the sale was read from and
+  found the same contents, and has found that none of the others is there. That it remembers the
+  right contents and looks in the right folder is only tested, as is that an unchanged sale is saved.
 - A save renames its folder only after each of those files has been written without a failure.
   That it writes to and renames the right folder is only tested.
 

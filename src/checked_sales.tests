@@ -9,6 +9,7 @@ import ./prices
 import ./queries { Reason }
 import ./random_sales { random_sale_with_log }
 import ./sale { Lot, Sale }
+import ./sale_folder { SaleFolder }
 import ./samples { logged, lot, sale_of, sale_with_log, sold, unsold }
 import ./sheets
 import ./view
@@ -19,7 +20,9 @@ fn screen(records: Sale, keys: Str) -> Text {
   var state = App.new(records), session = ui.Session.new((100, 40))
   session.send_keys(keys)
   session
-    .render((edit provider) => with ui.View = edit provider { view.show(edit state, ".") })
+    .render((edit provider) => with ui.View = edit provider {
+      view.show(edit state, SaleFolder("."))
+    })
     .text()
 }
 
@@ -44,7 +47,7 @@ fn reasons(records: Sale) -> List<List<Reason>> {
 
 // The files of a save by name, with their text.
 fn saved(records: Sale) -> Map<Text, Text> {
-  folder = outbox.save_notes(".", App.new(records))
+  folder = outbox.save_notes(SaleFolder("."), App.new(records))
   var files = Map<Text, Text>()
   for name in io.list_names("./{folder}") { files[name] = io.read_text("./{folder}/{name}") }
   io.remove_tree("./{folder}")

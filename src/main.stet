@@ -9,6 +9,7 @@ import terminal
 import extra/term_ui as ui
 import ./app { App }
 import ./outbox
+import ./sale_folder { SaleFolder }
 import ./sheets
 import ./view
 
@@ -24,7 +25,7 @@ Options is cli.Cli { folder as "FOLDER" }
 const time_to_stop = 5s
 
 // Takes over the terminal, runs the view until it ends, and then puts the terminal back.
-fn run_on_screen(edit app: App, folder: Path) -> ui.Ending {
+fn run_on_screen(edit app: App, folder: SaleFolder) -> ui.Ending {
   (ending, received) = terminal.full_screen(time_to_stop, screen => with ScreenIo = screen.io() {
     ui.run(edit app, (edit draft, edit provider) => with ui.View = edit provider {
       view.show(edit draft, folder)
@@ -38,11 +39,8 @@ fn run_on_screen(edit app: App, folder: Path) -> ui.Ending {
 
 fn main() -> u8 {
   options = cli.read<Options>("lotwon") catch e { return cli.report(e) }
-  folder = options.folder.path()
-  records = sheets.read_sale(
-    sheet => io.exists("{folder}/{sheet.file_name()}"),
-    sheet => io.read_text("{folder}/{sheet.file_name()}"),
-  ) catch e {
+  var folder = SaleFolder(options.folder.path())
+  records = folder.read_sale() catch e {
     return match e {
       io.Error(problem) => io.report(1, "lotwon: {problem}")
       sheets.Mistake(mistake) => io.report(1, "lotwon: {system.unquoted_line(mistake.describe())}")

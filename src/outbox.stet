@@ -6,6 +6,7 @@ import ./bidding { Paddle }
 import ./disclosure
 import ./note
 import ./queries
+import ./sale_folder { SaleFolder }
 
 const usual_mode = 0x1ff  // This is 777 in octal, which the umask narrows.
 
@@ -14,7 +15,12 @@ fn unfinished_name(number: Int) -> Text { "notes-{number}-unfinished" }
 
 // Returns the name of the new folder that holds the notes. Using a new one each time means that
 // the clerk's edits are never overwritten, and a note from outdated records is never among them.
-pub fn save_notes(sale_folder: Path, state: App) -> Text {
+pub fn save_notes(folder: SaleFolder, state: App) -> Text {
+  // Nothing is made or written until the sale's files have been found as they were read.
+  claim before file_details.make_folder(_, _) { SaleFolder.check_unchanged returned _ }
+  claim before save_letter(_, _, _, _) { SaleFolder.check_unchanged returned _ }
+  claim before save_held_list(_, _, _) { SaleFolder.check_unchanged returned _ }
+
   // Each file has the letter to the bidder that it's named for, and nothing else.
   claim before save_letter(_, _, paddle, text) {
     text == note.letter(disclosure.account_for(paddle, state.records, state.played))
@@ -57,6 +63,7 @@ pub fn save_notes(sale_folder: Path, state: App) -> Text {
   }
 
   claim never uses files except [
+    SaleFolder.check_unchanged,
     save_letter,
     save_held_list,
     mark_finished,
@@ -72,6 +79,8 @@ pub fn save_notes(sale_folder: Path, state: App) -> Text {
   claim if succeeds { mark_finished returned _ }
 
   proof queries.losers_are_known(state.records, state.played)
+  folder.check_unchanged()
+  sale_folder = folder.path
   number = make_unfinished_folder(sale_folder)
   for paddle in state.recipients {
     if state.is_held(paddle) { continue }

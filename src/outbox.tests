@@ -14,7 +14,7 @@ fn has_every_note(name: Str) -> Bool {
 
 test "each loser's note is saved under their own paddle" {
   io.make_folders("sale")
-  expect save_notes("sale", two_losers()) == "notes-1"
+  expect save_notes(SaleFolder("sale"), two_losers()) == "notes-1"
   expect io.list_names("sale/notes-1") == ["paddle-2.txt", "paddle-3.txt"]
   expect io.read_text("sale/notes-1/paddle-2.txt").starts_with("Dear Bo Birch,")
   expect io.read_text("sale/notes-1/paddle-3.txt").starts_with("Dear Cy Cedar,")
@@ -22,15 +22,15 @@ test "each loser's note is saved under their own paddle" {
 
 test "saving again leaves an edited note alone" {
   io.make_folders("sale")
-  _ = save_notes("sale", two_losers())
+  _ = save_notes(SaleFolder("sale"), two_losers())
   io.save("sale/notes-1/paddle-2.txt", "My dear Bo")
-  expect save_notes("sale", two_losers()) == "notes-2"
+  expect save_notes(SaleFolder("sale"), two_losers()) == "notes-2"
   expect io.read_text("sale/notes-1/paddle-2.txt") == "My dear Bo"
 }
 
 test "two clerks who save at once get a folder each" {
   io.make_folders("sale")
-  names = tasks.map([1, 2], _ => save_notes("sale", two_losers()))
+  names = tasks.map([1, 2], _ => save_notes(SaleFolder("sale"), two_losers()))
   expect names.sorted() == ["notes-1", "notes-2"]
   expect io.list_names("sale") == names.sorted() and names.all(name => has_every_note(name))
 }
@@ -39,9 +39,9 @@ test "a save that fails leaves the whole notes that it wrote, and the next uses 
   io.make_folders("sale")
   first = note.letter(two_losers().account_for(2))
   Fs.free_bytes = first.size + 10
-  expect save_notes("sale", two_losers()) fails io.Error { reason: :full, .. }
+  expect save_notes(SaleFolder("sale"), two_losers()) fails io.Error { reason: :full, .. }
   Fs.free_bytes = 1_000_000
-  expect save_notes("sale", two_losers()) == "notes-2"
+  expect save_notes(SaleFolder("sale"), two_losers()) == "notes-2"
   expect io.list_names("sale") == ["notes-1-unfinished", "notes-2"] and has_every_note("notes-2")
   expect io.list_names("sale/notes-1-unfinished") == ["paddle-2.txt"]
   expect io.read_text("sale/notes-1-unfinished/paddle-2.txt") == first
@@ -50,13 +50,13 @@ test "a save that fails leaves the whole notes that it wrote, and the next uses 
 test "a save that's killed at any point is whole or unfinished, and the next leaves it alone" {
   io.make_folders("sale")
   Disk.snapshot_at = each(0..=most_calls)
-  _ = save_notes("sale", two_losers())
+  _ = save_notes(SaleFolder("sale"), two_losers())
   with Fs, Disk, FileInfo, FileControl = Disk.at_snapshot() {
     if io.exists("sale/notes-1") {
       expect io.list_names("sale") == ["notes-1"] and has_every_note("notes-1")
     } else if io.exists("sale/notes-1-unfinished") {
       left = copy Fs.files
-      expect save_notes("sale", two_losers()) == "notes-2" and has_every_note("notes-2")
+      expect save_notes(SaleFolder("sale"), two_losers()) == "notes-2" and has_every_note("notes-2")
       expect io.list_names("sale") == ["notes-1-unfinished", "notes-2"]
       expect Fs.files.filter((path, _) => not path.starts_with("sale/notes-2/")) == left
     } else {
@@ -72,7 +72,7 @@ test "a save takes the lowest number for which neither name is taken" {
   io.save("sale/notes-4-unfinished", "another")
   io.make_folders("sale/notes-6")
   before = io.list_names("sale")
-  expect save_notes("sale", two_losers()) == "notes-5"
+  expect save_notes(SaleFolder("sale"), two_losers()) == "notes-5"
   expect io.list_names("sale") == (before + ["notes-5"]).sorted()
   expect io.list_names("sale/notes-1") == [] and io.list_names("sale/notes-2-unfinished") == []
 }
@@ -95,7 +95,7 @@ test "whichever call fails, the folder is named notes-1 only if the save succeed
   io.make_folders("sale")
   calls_that_work = each(0..=most_calls)
   Fs.failing_calls = [calls_that_work]
-  name: Text? = save_notes("sale", two_losers()) catch _ { none }
+  name: Text? = save_notes(SaleFolder("sale"), two_losers()) catch _ { none }
   if calls_that_work == most_calls { expect not Fs.failing_calls.is_empty() }
   Fs.failing_calls = []
   if name is none {
@@ -109,7 +109,7 @@ test "whenever the power is cut, a notes-1 has every note, and one that was anno
   io.make_folders("sale")
   changes_that_work = each(0..=most_calls)
   Disk.power_loss_after = changes_that_work
-  name: Text? = save_notes("sale", two_losers()) catch _ { none }
+  name: Text? = save_notes(SaleFolder("sale"), two_losers()) catch _ { none }
   if changes_that_work == most_calls { expect name == "notes-1" }
   Disk.restart(each(0..6))
   if name is not none or io.exists("sale/notes-1") { expect has_every_note("notes-1") }
@@ -134,7 +134,7 @@ fn has_note_and_list(name: Str) -> Bool {
 
 test "held notes are listed by paddle, with their lots in sale order, and the rest are saved" {
   io.make_folders("sale")
-  expect has_note_and_list(save_notes("sale", two_held()))
+  expect has_note_and_list(save_notes(SaleFolder("sale"), two_held()))
 }
 
 test "whichever call fails or whenever the power is cut, a notes-1 has its held.txt" {
@@ -142,7 +142,7 @@ test "whichever call fails or whenever the power is cut, a notes-1 has its held.
   that_work = each(0..=most_calls)
   is_power_cut = each(false, true)
   if is_power_cut { Disk.power_loss_after = that_work } else { Fs.failing_calls = [that_work] }
-  name: Text? = save_notes("sale", two_held()) catch _ { none }
+  name: Text? = save_notes(SaleFolder("sale"), two_held()) catch _ { none }
   if that_work == most_calls { expect name == "notes-1" }
   Fs.failing_calls = []
   if is_power_cut { Disk.restart(each(0..6)) }

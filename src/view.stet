@@ -1,4 +1,5 @@
 // The whole screen, and the keys that work anywhere on it.
+import io
 import extra/term_ui as ui
 import extra/tui { Style }
 import ./app { App }
@@ -6,8 +7,9 @@ import ./lot_screen
 import ./marks
 import ./note_screen
 import ./outbox
+import ./sale_folder { Changed, SaleFolder }
 
-pub fn show(edit state: App, sale_folder: Path) {
+pub fn show(edit state: App, folder: SaleFolder) {
   top_line(state)
   match state.screen {
     :lots => {
@@ -25,7 +27,7 @@ pub fn show(edit state: App, sale_folder: Path) {
   // The shorter name leaves room for c in 80 columns.
   save_help = if state.audit.queried.is_empty() { "save notes" } else { "save" }
   if not state.recipients.is_empty() and ui.is_pressed(:char('s'), help: save_help) {
-    state.notice = save(state, sale_folder)
+    state.notice = save(state, folder)
   }
 
   if ui.is_pressed(:char('q'), help: "quit") { ui.quit() }
@@ -71,8 +73,15 @@ fn search_dialog(edit state: App) {
   state.search = if is_over { none } else { search }
 }
 
-fn save(state: App, sale_folder: Path) -> Text {
-  name = outbox.save_notes(sale_folder, state) catch e { return "The notes weren't all saved: {e}" }
+fn save(state: App, folder: SaleFolder) -> Text {
+  name = outbox.save_notes(folder, state) catch e {
+    return match e {
+      Changed(changed) => "{changed.sheet.file_name()} has changed since this sale was opened. "
+        + "Nothing was saved. Quit and open it again."
+      io.Error(problem) => "The notes weren't all saved: {problem}"
+    }
+  }
+
   held = state.audit.held.size
   saved = state.recipients.size - held
   report = "Saved {saved.with_noun("note", "notes")} in {name}, inside the sale's folder."

@@ -20,7 +20,9 @@ fn sample_app() -> App {
 }
 
 fn render(edit session: ui.Session, edit state: App) -> Text {
-  session.render((edit provider) => with ui.View = edit provider { show(edit state, ".") }).text()
+  session
+    .render((edit provider) => with ui.View = edit provider { show(edit state, SaleFolder(".")) })
+    .text()
 }
 
 fn screen_after(keys: Str) -> Text { screen_of(sample_app().records, keys) }

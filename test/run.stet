@@ -34,12 +34,18 @@ fn start() -> exec.Child {
   child
 }
 
-// Opens sale/, types each group of keys and waits for the text beside it, and then quits.
 fn drive(script: [(Str, Str)]) {
+  drive_after(() => {}, script)
+}
+
+// Opens sale/, calls `meddle`, types each group of keys and waits for the text beside it, and then
+// quits.
+fn drive_after(meddle: fn() fails io.Error, script: [(Str, Str)]) {
   child = start()
   terminal = Exec.stream(child, :input) else panic("it has no terminal")
   var screen = tui.Pane.new(80, 24, 0)
   wait_for(terminal, edit screen, "Lot 1:")
+  meddle()
   for (keys, text) in script {
     terminal.add(keys.bytes)
     wait_for(terminal, edit screen, text)
@@ -97,6 +103,22 @@ fn check_the_log_against_the_results() {
   if not saved.contains("Someone offered £900 in the room first") {
     panic("her note is wrong: {saved}")
   }
+}
+
+// On a real disk, the check has to follow the folder's name just as the save does.
+fn swap_the_folder_while_open() {
+  copy_logged_sample()
+  drive_after(
+    () => {
+      io.rename("sale", "earlier")
+      copy_sample()
+    },
+    [("s", ".csv has changed since this sale")],
+  )
+
+  if io.list_names("sale").size != sample_files.size { panic("it saved in the other sale") }
+  if io.list_names("earlier").size != logged_sample_files.size { panic("it saved in its own") }
+  io.remove_tree("earlier")
 }
 
 // Sends `signal` as soon as the first of 10,000 notes is there, and then saves the sample's notes.
@@ -238,5 +260,6 @@ fn main() {
   refuse_an_endless_lot(9_999_999_999)
   refuse_an_endless_lot(1_000_000_000_000_000_000)
   check_the_log_against_the_results()
+  swap_the_folder_while_open()
   check_a_huge_log()
 }
