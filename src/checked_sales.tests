@@ -255,6 +255,27 @@ test "a client doesn't lose to an equal raise that came after his bid" {
   expect screen(records, "").cut_text("Ann").1 is some(below) and below.contains("Bob")
 }
 
+test "a client who lost a tie at her raised maximum is told that the other came before her raise" {
+  expect told(1, with_written([anns_first, anns_raise, "1,2,900,2026-12-02 09:00"]))
+    == "It sold for £900. Your written maximum was £900. Another written bid was also good for £900, "
+      + "and it had priority because it was in our book before you raised yours to cover that price. "
+      + "The next bid would have been £1,000, which is more than we could bid for you. "
+      + "You had raised your maximum from £600 to £900."
+}
+
+test "a client who lost a tie at her first maximum is told that the other came before hers" {
+  rows = ["1,2,700,2026-12-01 09:00", "1,1,700,2026-12-02 09:00", "1,1,750,2026-12-03 09:00"]
+  paragraph = told(1, with_written(rows))
+  expect paragraph.starts_with("It sold for £700.")
+    and paragraph.contains("in our book before yours.")
+}
+
+test "a takeover from a raised bid says whose maximum allows no further step" {
+  shown = screen(with_written([anns_first, anns_raise, "1,2,700,2026-12-02 09:00"]), "\r")
+  expect single_spaced(shown.replace("│", " "))
+    .contains("Ann's bid dates from a raise. Bob's maximum of £700 allows no further step.")
+}
+
 test "a raise and a rival's bid of the same time rank in the order of their rows" {
   bobs = "1,2,900,2026-12-03 09:00"
   expect screen(with_written([anns_first, bobs, anns_raise]), "\r")
