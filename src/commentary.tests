@@ -195,3 +195,35 @@ test "what the screen says of a written bid is borne out by the rest of the lot"
     }
   }
 }
+
+// All that could truly be said of a limit that stops the house after this bid.
+fn true_limits(records: Sale, played: PlayedLot, bid: Bid) -> List<Text> {
+  order = played.auction.latest_order(bid.paddle) else return []
+  limits: List<(Str, Int)> = [
+    ("maximum", order.maximum),
+    ("remaining budget", order.budget_left else 0),
+  ]
+  name = records.name_of(bid.paddle)
+  limits
+    .filter(((_, limit)) => bid.amount <= limit < played.auction.terms.asking(bid.amount))
+    .map(((kind, limit)) => "{name}'s {kind} of {records.money(limit)} allows no further step.")
+}
+
+test "a limit that allows no further step is given with the name of the client who has it" {
+  has_log = each(false, true)
+  var checked = 0
+  for seed in 0..sales_per_test {
+    records = if has_log { random_sale_with_log(seed) } else { random_sale(seed) }
+    for at, played in replay.play(records) {
+      for step in played.outcome.steps {
+        text = explain_step(records, records.lots[at], played, step)
+        if not text.contains("no further step") { continue }
+        is_named = true_limits(records, played, step.bid).any(words => text.ends_with(words))
+        expect (seed, text, is_named) == (seed, text, true)
+        checked += 1
+      }
+    }
+  }
+
+  expect checked >= sales_per_test / 2
+}

@@ -61,6 +61,16 @@ fn Facts.lost_to_earlier_bid(self) -> Bool {
   winner.channel is :written and (bids[theirs].received, theirs) < (bids[mine].received, mine)
 }
 
+// Whether the winner's bid for the price came before any bid at all of the reader's.
+fn Facts.winner_bid_first(self) -> Bool {
+  winner = @winner else return false
+  first = @lot.written.bids.first_where(bid => {
+    bid.paddle == @reader or (bid.paddle == winner.paddle and bid.maximum >= winner.amount)
+  })
+
+  first?.paddle == winner.paddle
+}
+
 // Something that a note may say, and whether the records bear it out.
 type Statement = (Text, Bool)
 
@@ -81,14 +91,20 @@ fn Facts.about_maximum(self, maximum: Int) -> List<Statement> {
   was_first = "Someone offered {pounds(price)}"
   held = "You held the bid until someone offered {pounds(price)}"
   first = "and the first to bid an amount holds it. {next}"
+  tied = "Another written bid was also good for {pounds(price)}, "
+    + "and it had priority because it was in our book before"
+  needed_raise = @lot.written.bids.any(bid => bid.paddle == @reader and bid.maximum < price)
   reasons: List<Statement> = [
     ("That was below the opening price of {opening}.", limit < @lot.opening),
     ("That was below the seller's reserve.", @missed_reserve(limit)),
     ("The price went above that, and we never bid past a budget.", @left < price <= maximum),
     (
-      "Another written bid was also good for {pounds(price)}, "
-        + "and it had priority because it was in our book before yours. {next}",
-      is_tie and @lost_to_earlier_bid(),
+      "{tied} yours. {next}",
+      is_tie and @lost_to_earlier_bid() and @winner_bid_first() and not needed_raise,
+    ),
+    (
+      "{tied} you raised yours to cover that price. {next}",
+      is_tie and @lost_to_earlier_bid() and needed_raise,
     ),
     ("{held} in the room, {first}", did_hold and @winner?.channel == :room),
     ("{held} by telephone, {first}", did_hold and @winner?.channel == :telephone),
@@ -250,8 +266,8 @@ test "each lost lot is in the note with its reason, and every sentence about it 
 
   // The sales are varied enough to call for every sentence. Four are only said with a log, and two
   // only without one.
-  expect times_said.size == 24
-  expect times_said.count((_, count) => count > 0) == if has_log { 22 } else { 20 }
+  expect times_said.size == 25
+  expect times_said.count((_, count) => count > 0) == if has_log { 23 } else { 21 }
 }
 
 // The reader's own offers, maximums and remaining budget, and the prices that everyone knows.
