@@ -1,10 +1,7 @@
 # Notes
 
 ## Open questions
-- Should a raise also put a client ahead at prices that their earlier maximum didn't cover? Say Ann
-  leaves £600, then Bob leaves £900, and then Ann raises to £900. If Ann won at £900, Bob would lose
-  to a bid that came after his, against rule 4. So for now Ann keeps her place up to £600, and above
-  that she ranks from the time of her raise. Bob wins at £900, although Ann is listed above him.
+None.
 
 ## Rules that must always hold
 These hold with a log too.
@@ -45,6 +42,8 @@ These hold with a log too.
 - The screen calls a bid at the asking price a short step if it's less than the standing bid's
   increment up. It's said to meet the reserve if it's the reserve, even one that's a step price,
   and otherwise to go back to the usual steps.
+- Where the screen says that a maximum or a remaining budget allows no further step, it names the
+  client who has it.
 - A written bid that can meet the reserve goes straight to it, though a log may climb there by
   steps. Nobody bids for the seller.
 - A live bid may jump past the asking price. One below it is shown as refused, and changes nothing.
@@ -88,6 +87,9 @@ These hold with a log too.
   and "later" mean for a written bid, in these rules, in the notes and for a takeover in a log.
 - The screen explains a takeover with the times of those two rows, and says so if the one that gave
   way is a raise.
+- If a client lost to an earlier written bid at a price above their first maximum, the note says that
+  it was in our book "before you raised yours to cover that price", even if it came before their
+  first row too. Otherwise it says "before yours".
 - "You had raised your maximum…" comes last in the lot's paragraph, after any live bids, and is there
   even if the lot wasn't sold. A maximum between the first and the latest isn't mentioned.
 - A sale is refused if two of a client's rows on a lot have the same time, or if the later one's

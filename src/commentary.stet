@@ -17,7 +17,8 @@ pub fn explain_step(records: Sale, lot: Lot, played: PlayedLot, step: Step) -> T
   if step.bid.channel is not :written or not step.is_taken() { return reason }
   order = order_of(played, step.bid.paddle)
   if order.limit() >= played.auction.terms.asking(step.bid.amount) { return reason }
-  "{reason} Their {limit_name(order)} of {records.money(order.limit())} allows no further step."
+  client = records.name_of(order.paddle)
+  "{reason} {client}'s {limit_name(order)} of {records.money(order.limit())} allows no further step."
 }
 
 pub fn explain_hammer(records: Sale, played: PlayedLot) -> Text {

@@ -13,9 +13,9 @@ fn said(lot: Lot, budgets: [(Paddle, prices.Amount)] = []) -> List<Text> {
 test "a tie is explained by when the bids arrived" {
   expect said(samples.lot([(1, 600), (2, 600)])) == [
     "The opening price.",
-    "One step of £100 over Ann Ash. Their maximum of £600 allows no further step.",
+    "One step of £100 over Ann Ash. Bo Birch's maximum of £600 allows no further step.",
     "Takes over from Bo Birch at the same price, as the earlier written bid: "
-      + "1970-01-01 00:00 against 1970-01-01 01:00. Their maximum of £600 allows no further step.",
+      + "1970-01-01 00:00 against 1970-01-01 01:00. Ann Ash's maximum of £600 allows no further step.",
     "Sold to Ann Ash for £600. The next bid would have been £700.",
   ]
 }
@@ -41,7 +41,7 @@ test "only the latest maximum is said to stop the house" {
   expect said(samples.lot([(1, 500), (1, 700)], [(3, 600)]))[..3] == [
     "The opening price.",
     "One step of £100 over Ann Ash.",
-    "One step of £100 over Cy Cedar. Their maximum of £700 allows no further step.",
+    "One step of £100 over Cy Cedar. Ann Ash's maximum of £700 allows no further step.",
   ]
 }
 
@@ -68,7 +68,7 @@ test "a raise of one's own bid is a short step only if the reserve was the askin
 test "a short step after a live bid goes back to the usual steps, unless it meets the reserve" {
   back = "A short step of £50 over Bo Birch, back to the usual steps."
   expect said(samples.lot([(1, 900)], [(2, 850)]))[2]
-    == "{back} Their maximum of £900 allows no further step."
+    == "{back} Ann Ash's maximum of £900 allows no further step."
   expect said(samples.lot([], [(2, 850), (1, 900)], reserve: each(850, 950)))[1] == back
   expect said(samples.lot([], [(2, 850), (1, 900)], reserve: 900))[1]
     == "A short step of £50 over Bo Birch, to meet the reserve."
@@ -76,7 +76,7 @@ test "a short step after a live bid goes back to the usual steps, unless it meet
 
 test "an opening price between two steps is followed by a short step" {
   expect said(Lot { ..samples.lot([(1, 650), (2, 1000)]), opening: 625 }) == [
-    "The opening price. Their maximum of £650 allows no further step.",
+    "The opening price. Ann Ash's maximum of £650 allows no further step.",
     "A short step of £75 over Ann Ash, back to the usual steps.",
     "Sold to Bo Birch for £700. The next bid would have been £800.",
   ]
@@ -98,7 +98,7 @@ test "a step stops short where the next row of increments begins" {
 
 test "a budget is named when it's what stops the house" {
   expect said(samples.lot([(1, 900)]), [(1, 550)])[0]
-    == "The opening price. Their remaining budget of £550 allows no further step."
+    == "The opening price. Ann Ash's remaining budget of £550 allows no further step."
 }
 
 test "each refusal has its reason" {

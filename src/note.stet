@@ -107,7 +107,9 @@ fn Explainer.shortfall(self, limit: Int) -> Text {
 fn Explainer.who_was_first(self, hammer: Hammer) -> Text {
   price = @money(hammer.price)
   if hammer.channel is :written {
-    "Another written bid was also good for {price}, and it had priority because it was in our book before yours."
+    needed_raise = @loss.raised_from is some(first) and hammer.price > first
+    yours = if needed_raise { "you raised yours to cover that price" } else { "yours" }
+    "Another written bid was also good for {price}, and it had priority because it was in our book before {yours}."
   } else if @loss.was_passed_over {
     "Someone offered {price} {manner(hammer.channel)} first, and the first to bid an amount holds it."
   } else {

@@ -147,11 +147,12 @@ test "the paragraph on a raised bid ends with her first and latest maximums" {
       + "Your bid of £1,100 in the room was later outbid. {raised}"
 }
 
-test "a tie at a raised maximum is explained like any other" {
+test "a tie at a raised maximum reads the same whatever the winner left" {
   expect told(lot([(1, 600), (2, each(900, 7777)), (1, 900)]))
     == "It sold for £900. Your written maximum was £900. Another written bid was also good for £900, "
-      + "and it had priority because it was in our book before yours. The next bid would have been "
-      + "£1,000, which is more than we could bid for you. You had raised your maximum from £600 to £900."
+      + "and it had priority because it was in our book before you raised yours to cover that price. "
+      + "The next bid would have been £1,000, which is more than we could bid for you. "
+      + "You had raised your maximum from £600 to £900."
   expect told_with_log(1, logged([(1, 600), (1, 900)], [(3, 800), (4, 900)]))
     .contains("Someone offered £900 in the room first, and")
 }
