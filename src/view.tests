@@ -1,6 +1,6 @@
 // A Session runs the view with no terminal.
 import system { FakeDisk }
-import ./sale { Sale }
+import ./sale { Lot, Sale }
 import ./samples { logged, lot, sale_of, sale_with_log, sold, unsold }
 
 with Fs, Disk, FileInfo, FileControl = FakeDisk.new()
@@ -58,6 +58,32 @@ test "the mark on a raised bid shows in 80 columns, whatever the name and the am
 
   // There's no room for two longer amounts side by side, so the table cuts them.
   if amount <= 10_000_000_000 { expect screen.count(records.money(amount)) == 2 }
+}
+
+// What the lot's panel shows from each of these names, up to the next.
+fn entries_for(names: [Text], screen: Str) -> List<Text> {
+  var rest: Text = screen.cut_text("╭ Bidding").0, entries = List<Text>()
+  for name in reverse names {
+    (above, entry) = rest.cut_text(name)
+    entries.insert(0, entry else "")
+    rest = above
+  }
+
+  entries
+}
+
+test "in 80 columns, a raised bid in rupiah leaves room for every name and amount" {
+  written = lot([(1, 1_000_000_000), (2, 1_200_000_000), (1, 1_500_000_000)])
+  var records = sale_of([Lot { ..written, opening: 500_000_000 }], [(1, 2_000_000_000)])
+  (records.currency, records.increments.first_step) = ("IDR", 100_000_000)
+  records.bidders[1].name = "Ann Lee"
+  records.bidders[2].name = "Bob Ray"
+  entries = entries_for(["Ann Lee", "Bob Ray"], screen_of(records, ""))
+  for words in ["raised", "IDR 1,500,000,000", "IDR 2,000,000,000", "can bid"] {
+    expect entries[0].contains(words)
+  }
+
+  expect entries[1].contains("IDR 1,200,000,000") and entries[1].contains("can bid")
 }
 
 test "Right and Space show one more step, and Left one fewer" {
