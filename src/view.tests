@@ -1,5 +1,7 @@
 // A Session runs the view with no terminal.
 import system { FakeDisk }
+import ./bidding
+import ./prices
 import ./sale { Lot, Sale }
 import ./samples { logged, lot, sale_of, sale_with_log, sold, unsold }
 
@@ -84,6 +86,61 @@ test "in 80 columns, a raised bid in rupiah leaves room for every name and amoun
   }
 
   expect entries[1].contains("IDR 1,200,000,000") and entries[1].contains("can bid")
+}
+
+// Each has a name's first twelve letters, or all that it has, and then the rest.
+const name_sets: List<List<(Text, Text)>> = [
+  [("Ann", ""), ("Bob", ""), ("Cy", ""), ("Dee", "")],
+  [
+    ("Annabel Ashle", "y"),
+    ("Bo Birch", ""),
+    ("C. J. van der Ced", "arwood"),
+    ("Diana Dogwood", ""),
+  ],
+  [
+    ("Ann", ""),
+    ("東京国立近代美術館友の会", "事務局"),
+    ("Cy", ""),
+    ("The Trustees o", "f the Dogwood Settlement"),
+  ],
+]
+
+test "in 80 columns, each written bid shows its whole amounts, mark, status and twelve letters" {
+  (currency, names) = (each("£", "IDR"), each(name_sets))
+  unit = 10.pow(each(2..=9))
+  (has_raise, has_budgets) = (each(false, true), each(false, true))
+  var bids: List<(bidding.Paddle, prices.Amount)> = [
+    (1, 9 * unit),
+    (2, 8 * unit),
+    (3, 3 * unit),
+    (4, 7 * unit),
+  ]
+  if has_raise { bids.insert(1, (2, 6 * unit)) }
+
+  // The lot before has the widest amounts that there can be, which mustn't cramp this one.
+  var records = sale_of([
+    Lot { ..lot([(3, 10.pow(18))]), opening: 1 },
+    Lot { ..lot(bids, reserve: 5 * unit), opening: 5 * unit },
+  ])
+  (records.currency, records.increments.first_step) = (currency, unit)
+  for at, (start, rest) in names { records.bidders[at + 1].name = "{start}{rest}" }
+  if has_budgets {
+    records.bidders[1].budget = 10 * unit - 1
+    records.bidders[4].budget = 4 * unit
+  }
+
+  var state = App.new(records), session = ui.Session.new((80, 24))
+  _ = render(edit session, edit state)
+  session.send_keys("{down} ")
+  entries = entries_for(names.map(name => name.0), render(edit session, edit state))
+  statuses = ["leading", "can bid", "out: max", if has_budgets { "out: budget" } else { "can bid" }]
+  for at, times in [9, 8, 3, 7] {
+    expect entries[at].contains(records.money(times * unit)) and entries[at].contains(statuses[at])
+    expect entries[at].contains("raised") == (has_raise and at == 1)
+    if records.bidders[at + 1].budget is some(budget) {
+      expect entries[at].contains(records.money(budget))
+    }
+  }
 }
 
 test "Right and Space show one more step, and Left one fewer" {
