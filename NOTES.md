@@ -65,6 +65,9 @@ These hold with a log too.
   but "you already held the bid" has no figure.
 - Where that reason is that an offer was too low, although it was above the standing bid, the note
   says that it fell short of the next bid. It gives no figure for that bid, which might be the reserve.
+- At 80 columns, with amounts of up to ten digits and a three-letter currency, each written bid shows
+  its whole amounts, its mark and status, and at least the first twelve letters of its client's name.
+  On a lot where that won't fit on one line, each takes two. Four are shown, and the rest scroll.
 - Titles are public, and are quoted as they are.
 - A price that the room heard is public, even when it equals the reserve. So is whether the winning
   bid came in writing, from the room or by telephone.

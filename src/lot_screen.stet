@@ -3,30 +3,17 @@ import extra/term_ui as ui
 import extra/tui { Style }
 import ./app { App }
 import ./bidding { Step }
+import ./book_panel
 import ./commentary
 import ./marks
 import ./replay { PlayedLot }
 import ./sale { Lot, Sale }
 
-// The mark has a column of its own, so that long names and amounts can't squeeze it out.
-type BookColumn = client | raised | maximum | budget | status
-
-table layout(column: BookColumn) -> ui.TableColumn {
-  :client  => ui.TableColumn { title: "Earliest first" }
-  :raised  => ui.TableColumn { title: "", width: :fixed(6) }
-  :maximum => ui.TableColumn { title: "Maximum", width: :fit, align: :right }
-  :budget  => ui.TableColumn { title: "Budget left", width: :fit, align: :right }
-  :status  => ui.TableColumn { title: "Now", width: :fixed(11) }
-}
-
-// A longer book scrolls, to leave room for the bidding.
-const book_rows = 4
-
 pub fn show(edit state: App) {
   ui.row(height: :fill, () => {
     lot_list(edit state)
     ui.column(width: :fill, () => {
-      book(edit state)
+      book_panel.show(edit state)
       bidding_so_far(state)
     })
   })
@@ -52,52 +39,6 @@ fn lot_list(edit state: App) {
     state.select_lot(selected)
     ui.autofocus("lots")
   })
-}
-
-fn book(edit state: App) {
-  records = state.records
-  lot = records.lots[state.lot_at]
-  played = state.played[state.lot_at]
-  orders = played.auction.latest_orders()
-  has_raise = orders.size < played.auction.book.size
-  columns = BookColumn.all.filter(column => has_raise or column is not :raised)
-  layouts = columns.map(column => layout(column))
-  steps_shown = state.steps_shown()
-  reserve: Text = if lot.reserve is some(price) {
-    "Reserve {records.money(price)}"
-  } else {
-    "No reserve"
-  }
-
-  var selected = state.order_at
-  ui.panel("Lot {lot.number}: {lot.title}", padding: (1, 0), () => {
-    ui.text(
-      "Opens at {records.money(lot.opening)}. {reserve}. {orders.size.with_noun("written bid", "written bids")}."
-    )
-    if orders.is_empty() { return }
-    height: ui.Length = :fixed(min(orders.size, book_rows) + 1)
-    selected = ui.table_list(
-      "book",
-      layouts,
-      orders.size,
-      selected,
-      height: height,
-      (row, column) => {
-        order = orders[row]
-        cell: Text = match columns[column] {
-          :client => records.name_of(order.paddle)
-          :raised => if played.auction.raised_from(order.paddle) is none { "" } else { "raised" }
-          :maximum => records.money(order.maximum)
-          :budget => if order.budget_left is some(left) { records.money(left) } else { "-" }
-          :status => commentary.order_status(played, order, steps_shown)
-        }
-
-        ui.label(cell, align: layouts[column].align)
-      },
-    )
-  })
-
-  state.order_at = selected
 }
 
 fn bidding_so_far(state: App) {

@@ -56,10 +56,7 @@ test "the mark on a raised bid shows in 80 columns, whatever the name and the am
   var records = sale_of([lot([(1, 600), (1, amount)])], [(1, amount)])
   records.bidders[1].name = "The Trustees of the Ash Family Settlement of 1926"
   screen = screen_of(records, "")
-  expect screen.contains("raised")
-
-  // There's no room for two longer amounts side by side, so the table cuts them.
-  if amount <= 10_000_000_000 { expect screen.count(records.money(amount)) == 2 }
+  expect screen.contains("raised") and screen.count(records.money(amount)) == 2
 }
 
 // What the lot's panel shows from each of these names, up to the next.
@@ -141,6 +138,20 @@ test "in 80 columns, each written bid shows its whole amounts, mark, status and 
       expect entries[at].contains(records.money(budget))
     }
   }
+}
+
+test "a wider screen goes back to a line for each written bid only when that fits" {
+  var records = sale_of([lot([(1, 600), (1, 1_500_000_000)])], [(1, 2_000_000_000)])
+  records.currency = "IDR"
+  records.bidders[1].name = "Annabel Ashley-Cooper"
+  columns = each(80..=120)
+  var state = App.new(records), session = ui.Session.new((columns, 24))
+  entry = entries_for(["Annabel Ashle"], render(edit session, edit state))[0]
+  for words in ["raised", "IDR 1,500,000,000", "IDR 2,000,000,000", "can bid"] {
+    expect entry.contains(words)
+  }
+
+  if columns == 120 { expect entry.lines()[0].contains("can bid") }
 }
 
 test "Right and Space show one more step, and Left one fewer" {
@@ -239,6 +250,19 @@ test "the hammer shows the recorded result, and why the lot is queried" {
 test "the hammer has room for all three reasons, below a long book" {
   stuck = logged([(1, 900), (2, 400), (3, 400), (4, 400)], [(1, 500), (1, 800)], reserve: 800)
   screen = screen_of(sale_with_log([sold(stuck, 1, 800)]), "c")
+  expect ["Not sold.", "Recorded result", "differs", "row was refused", "left unsold"].all(
+    words => screen.contains(words)
+  )
+}
+
+test "the hammer has room for all three reasons, below written bids that take two lines each" {
+  unit = 1_000_000_000
+  written = logged([(1, 9 * unit), (2, 400), (3, 400), (4, 400)], [(1, 5 * unit), (1, 8 * unit)])
+  stuck = Lot { ..written, opening: 5 * unit, reserve: 8 * unit }
+  var records = sale_with_log([sold(stuck, 1, 8 * unit)], [(1, 9 * unit)])
+  records.currency = "IDR"
+  screen = screen_of(records, "c")
+  expect screen.count("Budget left") == 4
   expect ["Not sold.", "Recorded result", "differs", "row was refused", "left unsold"].all(
     words => screen.contains(words)
   )
