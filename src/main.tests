@@ -60,6 +60,20 @@ test "a mistake is reported with its file and line" {
   expect main() == 1 and Log.lines == ["lotwon: live.csv, line 2: paddle 99 isn't in bidders.csv"]
 }
 
+test "a letter that isn't UTF-8 is reported with its line" {
+  run_as_written()
+  rows = List.filled_by(50, at => "{at},Client {at},\n").join("")
+  Fs.files["sale/bidders.csv"] = concat(["paddle,name,budget\n{rows}99,In", [0xea], "s,\n"])
+  expect main() == 1 and Log.lines == ["lotwon: bidders.csv, line 52: it isn't UTF-8 text"]
+}
+
+test "a missing heading is reported at the line that the headings are on" {
+  run_as_written()
+  io.save("sale/sale.csv", "\n\nhouse,title,currenc\nGavel & Co,Spring Pictures,£\n")
+  expect main() == 1
+  expect Log.lines == ["lotwon: sale.csv, line 3: there's no column headed currency"]
+}
+
 // Ann's written bid of £800 loses to Cy's £900 in the room.
 const logged_files: List<(Text, Text)> = [
   ("increments.csv", "from,step\n0,100\n"),
