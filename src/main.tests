@@ -238,6 +238,54 @@ fn save_any_sale() {
   }
 }
 
+// The lines of any one file of a sale that has it, below some blank ones.
+fn lines_of_any_file(blanks: Size) -> (sheets.Sheet, List<Text>) {
+  sheet = each(sheets.Sheet.all)
+  if sheet is :live { save_sale_with_result() } else { save_logged_sale() }
+  lines = io.read_text("sale/{sheet.file_name()}").lines().map(line => "{line}")
+  (sheet, List.filled_by(blanks, _ => "") + lines)
+}
+
+fn is_refused_at(sheet: sheets.Sheet, line: Int) -> Bool {
+  main() == 1
+    and Log.lines.last() is some(said)
+    and said.starts_with("lotwon: {sheet.file_name()}, line {line}: ")
+}
+
+// What goes before and after a line: a stray control character or quote, a letter in Windows-1252,
+// or half of one in UTF-8.
+const spoilers: List<(List<u8>, List<u8>)> = [
+  (['x', 0x01], []),
+  ([], ['"']),
+  ([0xea], []),
+  ([], [0xc3]),
+]
+
+test "whichever line of whichever file is spoiled, that's the line that's reported" {
+  run_as_written()
+  (blanks, ending) = (each(0, 2), each("\n", "\r\n"))
+  (sheet, lines) = lines_of_any_file(blanks)
+  spoiled = each(blanks..lines.size)
+  (before, after) = each(spoilers)
+  var contents = List<u8>()
+  for at, line in lines {
+    contents += if at == spoiled { concat([before, line, after]) } else { copy line.bytes }
+    if at < lines.size - 1 { contents.extend(ending) }
+  }
+
+  io.save("sale/{sheet.file_name()}", contents)
+  expect is_refused_at(sheet, spoiled + 1)
+}
+
+test "a file that needs a row and has none is reported at the line below its headings" {
+  run_as_written()
+  blanks = each(0..3)
+  (sheet, lines) = lines_of_any_file(blanks)
+  if sheet is not :sale | :increments | :lots { return }
+  io.save("sale/{sheet.file_name()}", lines[..blanks + 1].join("\n"))
+  expect is_refused_at(sheet, blanks + 2)
+}
+
 type Change = same_size | blank_line | emptied | removed | made_a_folder | denied
 
 // A file that the sale didn't have is added first, and then isn't removed again.
