@@ -80,6 +80,8 @@ These hold with a log too.
 - If someone else takes the name notes-N during a save, the save finishes under the next free number.
 - A save that fails says so, and leaves what it had written, under the unfinished name. If the disk
   fails just after the rename and won't undo it, the folder keeps its new name, and has every note.
+- A file that isn't UTF-8 is refused with the line of its first bad byte. A missing heading is reported
+  at the line that the headings are on, and a missing first row at the line below that.
 - The program exits with 1 if the sale can't be read, has too many steps or there's no terminal,
   with 2 for a wrong command line, and with 130 after Ctrl-C.
 

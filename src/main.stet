@@ -14,7 +14,7 @@ import ./sheets
 import ./view
 
 // Nothing is written except by a save, so the claims in outbox cover all that reaches the disk.
-claim never uses files except [io.exists, io.read_text, outbox.save_notes]
+claim never uses files except [io.exists, io.read, outbox.save_notes]
 
 // Replays the bids of the sale whose CSV files are in FOLDER.
 data Options { folder: cli.File }

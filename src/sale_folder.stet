@@ -4,7 +4,7 @@ import ./sale { Sale }
 import ./sheets { Sheet }
 
 // A file that isn't in `as_read` wasn't there, since reading a sale reads every file that it has.
-pub type SaleFolder { pub readonly path: Path, as_read: Map<Sheet, Text> = Map() }
+pub type SaleFolder { pub readonly path: Path, as_read: Map<Sheet, List<u8>> = Map() }
 
 // This file has other contents than the sale was read from, or has appeared, gone or become
 // unreadable.
@@ -13,13 +13,12 @@ pub data Changed { sheet: Sheet }
 pub fn SaleFolder.new(path: Path) -> SaleFolder { SaleFolder { path } }
 
 pub fn SaleFolder.read_sale(edit self) -> Sale {
-  var as_read = Map<Sheet, Text>()
+  var as_read = Map<Sheet, List<u8>>()
   records = sheets.read_sale(
     sheet => @has(sheet),
     sheet => {
-      contents = @read(sheet)
-      as_read[sheet] = contents
-      contents
+      as_read[sheet] = @read(sheet)
+      "{sheets.decode(sheet, as_read[sheet])}"
     },
   )
 
@@ -28,7 +27,7 @@ pub fn SaleFolder.read_sale(edit self) -> Sale {
 }
 
 pub fn SaleFolder.check_unchanged(self) {
-  claim never uses files except [io.exists, io.stat, io.read_text]
+  claim never uses files except [io.exists, io.stat, io.read]
 
   // It has just found every file as it was.
   claim every sheet: Sheet {
@@ -56,4 +55,4 @@ fn SaleFolder.is_as_read(self, sheet: Sheet) -> Bool {
 
 fn SaleFolder.path_of(self, sheet: Sheet) -> Path { "{@path}/{sheet.file_name()}" }
 fn SaleFolder.has(self, sheet: Sheet) -> Bool { io.exists(@path_of(sheet)) }
-fn SaleFolder.read(self, sheet: Sheet) -> Text { io.read_text(@path_of(sheet)) }
+fn SaleFolder.read(self, sheet: Sheet) -> List<u8> { io.read(@path_of(sheet)) }

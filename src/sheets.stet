@@ -33,6 +33,13 @@ data ResultRow is csv.Csv { lot: Words, paddle: Paddle?, price: Amount? }
 // What's wrong with the row that's being read.
 type BadRow { message: Text }
 
+pub fn decode(sheet: Sheet, contents: [u8]) -> Str {
+  if contents.utf8() is some(text) { return text }
+  at = contents.find_invalid_utf8() else panic("it isn't UTF-8")
+  line = 1 + contents[..at].count(byte => byte == '\n')
+  fail Mistake { sheet, line, message: "it isn't UTF-8 text" }
+}
+
 pub fn read_sale<E>(exists: fn(Sheet) -> Bool fails E, text_of: fn(Sheet) -> Text fails E) -> Sale {
   heading = read_heading(text_of(:sale))
   increments = read_increments(text_of(:increments))
@@ -62,15 +69,17 @@ pub fn read_sale<E>(exists: fn(Sheet) -> Bool fails E, text_of: fn(Sheet) -> Tex
   }
 }
 
-fn each_row<Row: csv.Csv + Owned>(sheet: Sheet, text: Str, handle: fn(Row) fails BadRow) {
+// Returns the line below the headings, where the first row belongs.
+fn each_row<Row: csv.Csv + Owned>(sheet: Sheet, text: Str, handle: fn(Row) fails BadRow) -> Int {
   {
     var reader = csv.named_reader(text, ',')
     reader.rename_columns(name => name.trim().lower_ascii())
+    headings_line = reader.line
 
     // Without this, a file with one bid and no headings would be read as having no bids.
     for name in csv.column_names<Row>() {
       if not reader.names.has(name) {
-        fail Mistake { sheet, line: 1, message: "there's no column headed {name}" }
+        fail Mistake { sheet, line: headings_line, message: "there's no column headed {name}" }
       }
     }
 
@@ -84,6 +93,8 @@ fn each_row<Row: csv.Csv + Owned>(sheet: Sheet, text: Str, handle: fn(Row) fails
         fail Mistake { sheet, line: reader.line, message: e.message }
       }
     }
+
+    headings_line + 1
   } catch csv.ParseError(e) {
     fail Mistake { sheet, line: e.line, message: "{e.kind.message()}" }
   }
@@ -91,17 +102,17 @@ fn each_row<Row: csv.Csv + Owned>(sheet: Sheet, text: Str, handle: fn(Row) fails
 
 fn read_heading(text: Str) -> SaleRow {
   var heading: SaleRow? = none
-  each_row<SaleRow>(:sale, text, row => {
+  first_line = each_row<SaleRow>(:sale, text, row => {
     if heading is not none { fail BadRow { message: "there can be only one sale" } }
     heading = row
   })
 
-  heading else fail Mistake { sheet: :sale, line: 2, message: "the sale's row is missing" }
+  heading else fail Mistake { sheet: :sale, line: first_line, message: "the sale's row is missing" }
 }
 
 fn read_increments(text: Str) -> Increments {
   var found: Increments? = none
-  each_row<IncrementRow>(:increments, text, row => {
+  first_line = each_row<IncrementRow>(:increments, text, row => {
     if edit found is some(increments) {
       if row.from <= (increments.bands.last()?.from else 0) {
         fail BadRow { message: "from must be higher than in the row above" }
@@ -118,12 +129,13 @@ fn read_increments(text: Str) -> Increments {
     }
   })
 
-  found else fail Mistake { sheet: :increments, line: 2, message: "there are no increments" }
+  found
+    else fail Mistake { sheet: :increments, line: first_line, message: "there are no increments" }
 }
 
 fn read_bidders(text: Str) -> Map<Paddle, Bidder> {
   var bidders = Map<Paddle, Bidder>()
-  each_row<BidderRow>(:bidders, text, row => {
+  _ = each_row<BidderRow>(:bidders, text, row => {
     if bidders.has(row.paddle) {
       fail BadRow { message: "paddle {row.paddle} is listed twice" }
     }
@@ -136,7 +148,7 @@ fn read_bidders(text: Str) -> Map<Paddle, Bidder> {
 
 fn read_lots(text: Str) -> Map<Text, Lot> {
   var lots = Map<Text, Lot>()
-  each_row<LotRow>(:lots, text, row => {
+  first_line = each_row<LotRow>(:lots, text, row => {
     if lots.has(row.lot) { fail BadRow { message: "lot {row.lot} is listed twice" } }
     lots[row.lot] = Lot {
       number: row.lot,
@@ -147,7 +159,7 @@ fn read_lots(text: Str) -> Map<Text, Lot> {
   })
 
   if lots.is_empty() {
-    fail Mistake { sheet: :lots, line: 2, message: "there are no lots" }
+    fail Mistake { sheet: :lots, line: first_line, message: "there are no lots" }
   }
 
   lots
@@ -168,7 +180,7 @@ fn parse_received(text: Str) -> Moment? {
 }
 
 fn add_written(edit lots: Map<Text, Lot>, bidders: Map<Paddle, Bidder>, text: Str) {
-  each_row<WrittenRow>(:written, text, row => {
+  _ = each_row<WrittenRow>(:written, text, row => {
     edit lot = lots.get(row.lot) else fail unknown_lot(row.lot)
     check_paddle(bidders, row.paddle)
     received = parse_received(row.received)
@@ -190,7 +202,7 @@ fn add_written(edit lots: Map<Text, Lot>, bidders: Map<Paddle, Bidder>, text: St
 
 // Reads live.csv or log.csv, which have the same columns.
 fn add_calls(edit lots: Map<Text, Lot>, bidders: Map<Paddle, Bidder>, sheet: Sheet, text: Str) {
-  each_row<CallRow>(sheet, text, row => {
+  _ = each_row<CallRow>(sheet, text, row => {
     edit lot = lots.get(row.lot) else fail unknown_lot(row.lot)
     check_paddle(bidders, row.paddle)
     channel: Channel = match row.via.lower_ascii() {
@@ -210,7 +222,7 @@ fn add_calls(edit lots: Map<Text, Lot>, bidders: Map<Paddle, Bidder>, sheet: She
 }
 
 fn add_results(edit lots: Map<Text, Lot>, bidders: Map<Paddle, Bidder>, text: Str) {
-  each_row<ResultRow>(:results, text, row => {
+  _ = each_row<ResultRow>(:results, text, row => {
     edit lot = lots.get(row.lot) else fail unknown_lot(row.lot)
     if lot.recorded is not none { fail BadRow { message: "lot {row.lot} is listed twice" } }
     lot.recorded = match (row.paddle, row.price) {
