@@ -25,7 +25,8 @@ These hold with a log too.
 14. If I raised my bid and lost, my note explains that lot once, and gives my first and latest
     maximums.
 15. A sale with no raised bid shows the same screens and saves the same notes as it did before bids
-    could be raised, except where another rule here or in README.md says otherwise.
+    could be raised, apart from rules 16 and 17, the client's name on a limit that allows no further
+    step, and the layout of the written bids.
 16. Without a log, the only figures in a lost lot's explanation are my own offers, maximums and
     remaining budget, the opening price, the hammer price and the next bid after it.
 17. No save starts from files that have changed since I opened the sale.

@@ -29,6 +29,7 @@ Press Space to watch it happen, and `n` to read her note:
 
 The screen is for the clerk, and shows everyone's names and limits. The saved notes are for bidders.
 A written bid is marked `can match` when it's about to take over from a later one at the same price.
+Where a line is too narrow for a written bid's name and amounts, each on that lot takes two lines.
 Until every note is in it, a save's folder has a name like notes-1-unfinished, so that's what a save
 leaves if it fails or is cut short. Press `s` again for a whole set in a new folder.
 
@@ -212,8 +213,9 @@ as a maximum that was bid in full. Titles are quoted as they are, even if they n
 - That a sale is refused as too long only if it is, and that the right lot is named.
 - Reading the files. That includes the times received, entering written bids in the order of their
   rows, which mistake is named for a row that isn't a raise, refusing increments that aren't in
-  rising order, and that every lot has one result.
-- The screen and its commentary, including what's called a short step, the marks and the counts.
+  rising order, that every lot has one result, and the line that's given for a mistake.
+- The screen and its commentary, including what's called a short step, the marks and the counts, and
+  that the written bids fit in 80 columns.
 - The names of the saved files and folders, and what an unfinished save leaves. A save is tried with
   a failure, a kill and a power cut at each point on a simulated disk, and the built program gets a
   hang-up and a kill.
