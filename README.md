@@ -96,11 +96,10 @@ The second sample has a log and results.
 
     tmp/main sample-with-log
 
-A `written` row in its log is the house's bid for that client, and the
-house adds no bid until a lot's rows run out. Then it carries on, and the screen marks those steps
-"not in the log", as on lot 2, where Hugo Bellamy's earlier bid takes over at £700. A written row is
-refused if it's over the client's maximum or remaining budget, on top of their own bid, or at a
-wrong price.
+A `written` row in its log is the house's bid for that client, and the house adds no bid until a
+lot's rows run out. Then it carries on, and the screen marks those steps "not in the log", as on lot
+2, where Hugo Bellamy's earlier bid takes over at £700. A written row is refused if it's over the
+client's maximum or remaining budget, on top of their own bid, or at a wrong price.
 
 With results, a lot is queried if:
 1. the replay's buyer or price, or whether it sold, differs from its result;
