@@ -7,7 +7,7 @@ import ./bidding { Paddle }
 import ./outbox
 import ./prices
 import ./queries { Reason }
-import ./random_sales { random_sale_with_log }
+import ./random_sales { random_sale }
 import ./sale { Lot, Sale }
 import ./sale_folder { SaleFolder }
 import ./samples { logged, lot, sale_of, sale_with_log, sold, unsold }
@@ -343,7 +343,7 @@ fn reported_in(letter: Str) -> List<Text> {
 test "no saved note contradicts the results, and each loser has a note or a line but not both" {
   var notes = 0, lines = 0
   for seed in 0..500 {
-    records = random_sale_with_log(seed)
+    records = random_sale(seed, has_log: true)
     files = saved(records)
     held = files.get("held.txt") else ""
     for reader in 1..=4 {

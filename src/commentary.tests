@@ -1,5 +1,5 @@
 import ./prices
-import ./random_sales { random_sale, random_sale_with_log, sales_per_test }
+import ./random_sales { random_sale, sales_per_test }
 import ./samples { logged, sale_of, sale_with_log }
 
 // What's said of each step of a lot, and then of the hammer.
@@ -177,7 +177,7 @@ fn is_borne_out(status: Str, played: PlayedLot, order: Order, done: Size) -> Boo
 test "what the screen says of a written bid is borne out by the rest of the lot" {
   has_log = each(false, true)
   for seed in 0..sales_per_test {
-    records = if has_log { random_sale_with_log(seed) } else { random_sale(seed) }
+    records = random_sale(seed, has_log)
     for at, played in replay.play(records) {
       steps = played.outcome.steps
       for done in 0..=steps.size {
@@ -213,7 +213,7 @@ test "a limit that allows no further step is given with the name of the client w
   has_log = each(false, true)
   var checked = 0
   for seed in 0..sales_per_test {
-    records = if has_log { random_sale_with_log(seed) } else { random_sale(seed) }
+    records = random_sale(seed, has_log)
     for at, played in replay.play(records) {
       for step in played.outcome.steps {
         text = explain_step(records, records.lots[at], played, step)

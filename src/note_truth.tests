@@ -4,7 +4,7 @@ import ./bidding { Bid, Paddle, Step }
 import ./disclosure
 import ./note
 import ./queries
-import ./random_sales { random_sale, random_sale_with_log, sales_per_test }
+import ./random_sales { random_sale, sales_per_test }
 import ./replay { PlayedLot }
 import ./sale { Lot, Sale }
 
@@ -241,7 +241,7 @@ test "each lost lot is in the note with its reason, and every sentence about it 
   has_log = each(false, true)
   var times_said = Map<(Topic, Int), Int>()
   for seed in 0..sales_per_test {
-    records = if has_log { random_sale_with_log(seed) } else { random_sale(seed) }
+    records = random_sale(seed, has_log)
     played = replay.play(records)
     held = queries.audit(records, played).held
     for reader in 1..=4 {

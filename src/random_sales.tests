@@ -82,7 +82,7 @@ fn with_earlier_rows(edit rng: random.Rng, bids: [WrittenBid]) -> List<WrittenBi
   rows
 }
 
-pub fn random_sale(seed: Int) -> Sale {
+fn sale_without_log(seed: Int) -> Sale {
   var rng = random.new(seed)
   var records = samples.sale_of(List.filled_by(3, _ => some_lot(edit rng)))
   records.increments = some_increments(edit rng)
@@ -118,8 +118,8 @@ fn some_row(edit rng: random.Rng, records: Sale) -> Bid {
 }
 
 // Few written rows are refused and few results differ, so that many notes aren't held.
-pub fn random_sale_with_log(seed: Int) -> Sale {
-  var rng = random.new(-1 - seed), records = Sale { ..random_sale(seed), has_log: true }
+fn sale_with_log(seed: Int) -> Sale {
+  var rng = random.new(-1 - seed), records = Sale { ..sale_without_log(seed), has_log: true }
   for at, lot in replace(edit records.lots, []) {
     records.lots.push(Lot { ..lot, calls: [] })
     for _ in 0..rng.below(14) {
@@ -141,4 +141,9 @@ pub fn random_sale_with_log(seed: Int) -> Sale {
   }
 
   records
+}
+
+// A sale with a log has results too.
+pub fn random_sale(seed: Int, has_log: Bool = false) -> Sale {
+  if has_log { sale_with_log(seed) } else { sale_without_log(seed) }
 }

@@ -4,7 +4,7 @@ import ./bidding { Paddle }
 import ./book { WrittenBid }
 import ./disclosure
 import ./note
-import ./random_sales { random_sale, random_sale_with_log, sales_per_test }
+import ./random_sales { random_sale, sales_per_test }
 import ./replay
 import ./sale { Sale }
 import ./samples
@@ -17,7 +17,7 @@ fn note_to(paddle: Paddle, records: Sale) -> Text {
 test "a note doesn't change if everyone else is renamed" {
   has_log = each(false, true)
   for seed in 0..sales_per_test {
-    records = if has_log { random_sale_with_log(seed) } else { random_sale(seed) }
+    records = random_sale(seed, has_log)
     reader = 1 + seed % 4
     var renamed = copy records
     for paddle, edit bidder in renamed.bidders {
@@ -119,7 +119,7 @@ test "a note tells no more of a reserve, a budget or a maximum than its reader w
   has_log = each(false, true)
   var compared = 0
   for seed in 0..sales_per_test {
-    records = if has_log { random_sale_with_log(seed) } else { random_sale(seed) }
+    records = random_sale(seed, has_log)
     var rng = random.new(-1 - seed)
     for reader in 1..=4 {
       var changed = copy records
