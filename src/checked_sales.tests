@@ -1,66 +1,23 @@
 // Whole sales with results or raised bids, from their records to the screen and the saved folder.
-import io
 import system { FakeDisk }
-import extra/term_ui as ui
 import ./app { App }
 import ./bidding { Paddle }
-import ./outbox
+import ./outputs { first_outcome, reasons, saved, screen_of, single_spaced, story, told }
 import ./prices
-import ./queries { Reason }
 import ./random_sales { random_sale }
 import ./sale { Lot, Sale }
-import ./sale_folder { SaleFolder }
 import ./samples { logged, lot, sale_of, sale_with_log, sold, unsold }
 import ./sheets
-import ./view
 
 with Fs, Disk, FileInfo, FileControl = FakeDisk.new()
-
-fn screen(records: Sale, keys: Str) -> Text {
-  var state = App.new(records), session = ui.Session.new((100, 40))
-  session.send_keys(keys)
-  session
-    .render((edit provider) => with ui.View = edit provider {
-      view.show(edit state, SaleFolder("."))
-    })
-    .text()
-}
-
-// A step that the house added is marked with a plus.
-fn story(records: Sale) -> Text {
-  App.new(records).played[0].outcome.steps
-    .map(step => {
-      mark = if step.is_call { "" } else { "+" }
-      if step.move is :refused(reason) {
-        "{reason.name}"
-      } else {
-        "{mark}{step.bid.paddle}:{step.bid.amount}"
-      }
-    })
-    .join(" ")
-}
-
-fn reasons(records: Sale) -> List<List<Reason>> {
-  audit = App.new(records).audit
-  List.filled_by(records.lots.size, at => audit.queried.get(at) else [])
-}
-
-// The files of a save by name, with their text.
-fn saved(records: Sale) -> Map<Text, Text> {
-  folder = outbox.save_notes(SaleFolder("."), App.new(records))
-  var files = Map<Text, Text>()
-  for name in io.list_names("./{folder}") { files[name] = io.read_text("./{folder}/{name}") }
-  io.remove_tree("./{folder}")
-  files
-}
 
 fn unwrapped(letter: Str) -> Text { letter.replace("\n", " ") }
 
 test "a log that agrees with its result is replayed as it was called" {
   rows: List<(Paddle, prices.Amount)> = [(3, 500), (1, 600), (3, 700), (1, 800), (3, 900)]
   records = sale_with_log([sold(logged([(1, 800)], rows), 3, 900)])
-  expect story(records) == "3:500 1:600 3:700 1:800 3:900"
-  expect screen(records, "").lines()[0].contains("All lots agree")
+  expect story(first_outcome(records)) == "3:500 1:600 3:700 1:800 3:900"
+  expect screen_of(records, "").lines()[0].contains("All lots agree")
   files = saved(records)
   expect files.keys() == ["paddle-1.txt"]
   expect unwrapped(files["paddle-1.txt"])
@@ -81,14 +38,15 @@ test "a client who didn't hold the bid is told that someone offered the price fi
 test "the earlier of equal maximums takes over, whether or not the log says so" {
   tie = logged([(1, 700), (2, 700)], [(1, 500), (3, 600), (2, 700)])
   added = sale_with_log([sold(tie, 1, 700)])
-  expect story(added) == "1:500 3:600 2:700 +1:700" and reasons(added) == [[]]
-  expect screen(added, "\r").contains("£700  Ann Ash (written), not in the log")
+  expect story(first_outcome(added)) == "1:500 3:600 2:700 +1:700" and reasons(added) == [[]]
+  expect screen_of(added, "\r").contains("£700  Ann Ash (written), not in the log")
 
   in_full = logged([(1, 700), (2, 700)], [(1, 500), (3, 600), (2, 700), (1, 700)])
   listed = sale_with_log([sold(in_full, 1, 700)])
-  expect story(listed) == "1:500 3:600 2:700 1:700" and reasons(listed) == [[]]
-  expect screen(listed, "\r").contains("Takes over from Bo Birch")
-    and not screen(listed, "\r").contains("not in the log")
+  expect story(first_outcome(listed)) == "1:500 3:600 2:700 1:700" and reasons(listed) == [[]]
+  every_step = screen_of(listed, "\r", (100, 40))
+  expect every_step.contains("Takes over from Bo Birch")
+    and not every_step.contains("not in the log")
 
   to_the_later = sale_with_log([sold(tie, 2, 700)])
   expect reasons(to_the_later) == [[:differs]]
@@ -101,33 +59,36 @@ test "a written bid that the auctioneer missed holds the notes of its own lot al
     sold(logged([(1, 1000)], [(3, 500)]), 3, 500),
     sold(logged([(2, 500)], [(2, 500), (3, 600), (4, 700)]), 4, 700),
   ])
-  expect story(records) == "3:500 +1:600" and reasons(records) == [[:differs], []]
-  expect screen(records, each("c", "/2\rc")) == screen(records, "\r")
+  expect story(first_outcome(records)) == "3:500 +1:600" and reasons(records) == [[:differs], []]
+  expect screen_of(records, each("c", "/2\rc")) == screen_of(records, "\r")
   files = saved(records)
   expect files.keys() == ["held.txt", "paddle-2.txt"]
   expect files["held.txt"] == "paddle 1: lot 1\npaddle 3: lot 1\n"
-  report = screen(records, "s")
+  report = screen_of(records, "s")
   expect report.contains("Saved 1 note in") and report.contains("Held 2 notes")
 }
 
 test "a written row may jump only to a reserve that's within the maximum" {
   jump = sale_with_log([sold(logged([(1, 1000)], [(3, 500), (1, 800)]), 1, 800)])
-  expect story(jump) == "3:500 wrong_price +1:600" and reasons(jump) == [[:differs, :refused_row]]
-  expect screen(jump, "\r").contains("Refused: the asking price is £600.")
+  expect story(first_outcome(jump)) == "3:500 wrong_price +1:600"
+    and reasons(jump) == [[:differs, :refused_row]]
+  expect screen_of(jump, "\r").contains("Refused: the asking price is £600.")
 
   reserved = sale_with_log([sold(logged([(1, 1000)], [(3, 500), (1, 800)], reserve: 800), 1, 800)])
-  expect story(reserved) == "3:500 1:800" and reasons(reserved) == [[]]
+  expect story(first_outcome(reserved)) == "3:500 1:800" and reasons(reserved) == [[]]
 
   too_high = logged([(1, 700)], [(3, 500), (1, 800), (4, 900)], reserve: 800)
   over = sale_with_log([sold(too_high, 4, 900)])
-  expect story(over) == "3:500 over_maximum 4:900" and reasons(over) == [[:refused_row]]
+  expect story(first_outcome(over)) == "3:500 over_maximum 4:900"
+    and reasons(over) == [[:refused_row]]
 }
 
 test "a log that leaves a client in the lead below a reserve that she covered is queried" {
   stuck = logged([(1, 1000)], [(1, 500), (3, 600), (1, 700)], reserve: 800)
   records = sale_with_log([unsold(stuck)])
-  expect story(records) == "1:500 3:600 1:700" and reasons(records) == [[:left_unsold]]
-  expect screen(records, "\r").contains("Not sold. Bidding ended at £700")
+  expect story(first_outcome(records)) == "1:500 3:600 1:700"
+    and reasons(records) == [[:left_unsold]]
+  expect screen_of(records, "\r").contains("Not sold. Bidding ended at £700")
   files = saved(records)
   expect files.keys() == ["held.txt"] and files["held.txt"] == "paddle 1: lot 1\npaddle 3: lot 1\n"
 }
@@ -139,13 +100,6 @@ test "a budget follows the replay, and a recorded buyer who never bid is held to
   expect reasons(records) == [[:differs], []]
   files = saved(records)
   expect files.keys() == ["held.txt"] and files["held.txt"] == "paddle 1: lot 1\npaddle 4: lot 1\n"
-}
-
-// The paragraph on the one lot that this bidder lost, as it's saved.
-fn told(paddle: Paddle, records: Sale) -> Text {
-  letter = unwrapped(saved(records)["paddle-{paddle}.txt"])
-  (_, rest) = letter.cut_text("Lot 1: Harbour ")
-  (rest else "").cut_text("  Yours sincerely").0
 }
 
 fn paddles_told_of(figure: Str, records: Sale) -> List<Int> {
@@ -220,13 +174,11 @@ fn with_written(rows: [Str], room: [Int] = []) -> Sale {
   )
 }
 
-fn single_spaced(text: Str) -> Text { text.words().list().join(" ") }
-
 test "a raised bid wins, whichever of its rows comes first in the file" {
   records = with_written(each([anns_first, anns_raise], [anns_raise, anns_first]), [600, 800])
-  expect story(records) == "+1:500 3:600 +1:700 3:800 +1:900"
-  expect screen(records, "\r").contains("Sold to Ann for £900.")
-  opening = single_spaced(screen(records, ""))
+  expect story(first_outcome(records)) == "+1:500 3:600 +1:700 3:800 +1:900"
+  expect screen_of(records, "\r").contains("Sold to Ann for £900.")
+  opening = single_spaced(screen_of(records, ""))
   expect opening.contains("1 written bid.") and opening.contains("Ann raised £900")
   expect opening.count("Ann") == 1
   expect saved(records).keys() == ["paddle-3.txt"]
@@ -244,15 +196,15 @@ test "a raised bid that loses is explained once" {
 
 test "a raise doesn't cost a client her place" {
   records = with_written([anns_raise, "1,2,700,2026-12-02 09:00", "1,1,700,2026-12-01 09:00"])
-  expect story(records) == "+1:500 +2:600 +1:700"
-  expect screen(records, "\r").contains("Sold to Ann for £700.")
-  expect screen(records, "").cut_text("Ann").1 is some(below) and below.contains("Bob")
+  expect story(first_outcome(records)) == "+1:500 +2:600 +1:700"
+  expect screen_of(records, "\r").contains("Sold to Ann for £700.")
+  expect screen_of(records, "").cut_text("Ann").1 is some(below) and below.contains("Bob")
 }
 
 test "a client doesn't lose to an equal raise that came after his bid" {
   records = with_written([anns_first, anns_raise, "1,2,900,2026-12-02 09:00"])
-  expect screen(records, "\r").contains("Sold to Bob for £900.")
-  expect screen(records, "").cut_text("Ann").1 is some(below) and below.contains("Bob")
+  expect screen_of(records, "\r").contains("Sold to Bob for £900.")
+  expect screen_of(records, "").cut_text("Ann").1 is some(below) and below.contains("Bob")
 }
 
 test "a client who lost a tie at her raised maximum is told that the other came before her raise" {
@@ -271,16 +223,17 @@ test "a client who lost a tie at her first maximum is told that the other came b
 }
 
 test "a takeover from a raised bid says whose maximum allows no further step" {
-  shown = screen(with_written([anns_first, anns_raise, "1,2,700,2026-12-02 09:00"]), "\r")
+  shown =
+    screen_of(with_written([anns_first, anns_raise, "1,2,700,2026-12-02 09:00"]), "\r", (100, 40))
   expect single_spaced(shown.replace("│", " "))
     .contains("Ann's bid dates from a raise. Bob's maximum of £700 allows no further step.")
 }
 
 test "a raise and a rival's bid of the same time rank in the order of their rows" {
   bobs = "1,2,900,2026-12-03 09:00"
-  expect screen(with_written([anns_first, bobs, anns_raise]), "\r")
+  expect screen_of(with_written([anns_first, bobs, anns_raise]), "\r")
     .contains("Sold to Bob for £900.")
-  expect screen(with_written([anns_raise, bobs, anns_first]), "\r")
+  expect screen_of(with_written([anns_raise, bobs, anns_first]), "\r")
     .contains("Sold to Ann for £900.")
 }
 
@@ -297,19 +250,20 @@ test "a budget binds a bid that was raised twice" {
 test "a raised bid goes straight to a reserve that its first maximum didn't meet" {
   var records = with_written([anns_first, anns_raise])
   records.lots[0].reserve = 800
-  expect story(records) == "+1:800" and screen(records, "\r").contains("Sold to Ann for £800.")
+  expect story(first_outcome(records)) == "+1:800"
+    and screen_of(records, "\r").contains("Sold to Ann for £800.")
 }
 
 test "a log's written rows may go up to a raised maximum, and no further" {
   written: List<(Paddle, prices.Amount)> = [(1, 600), (1, 900)]
   var rows: List<(Paddle, prices.Amount)> = [(3, 500), (1, 600), (3, 700), (1, 800)]
   within = sale_with_log([sold(logged(written, rows), 1, 800)])
-  expect story(within) == "3:500 1:600 3:700 1:800" and reasons(within) == [[]]
+  expect story(first_outcome(within)) == "3:500 1:600 3:700 1:800" and reasons(within) == [[]]
 
   rows.extend([(3, 900), (1, 1000)])
   over = sale_with_log([sold(logged(written, rows), 1, 1000)])
   expect reasons(over) == [[:differs, :refused_row]]
-  expect screen(over, "\r").contains("Refused: it's over their maximum of £900.")
+  expect screen_of(over, "\r").contains("Refused: it's over their maximum of £900.")
 }
 
 // What the results alone say that a note to this reader must report, in the note's order.

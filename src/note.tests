@@ -1,20 +1,11 @@
-import ./replay
-import ./sale { Lot }
+import system { FakeDisk }
+import ./outputs { saved, told }
 import ./samples { logged, lot, sale_of, sale_with_log }
 
-fn anns_account(lots: [Lot], budget: prices.Amount? = none) -> Account {
-  var records = sale_of(lots)
-  records.bidders[1].budget = budget
-  disclosure.account_for(1, records, replay.play(records))
-}
-
-// What Ann, who has paddle 1, is told about a lot.
-fn told(lost: Lot, budget: prices.Amount? = none) -> Text {
-  explain(anns_account([lost], budget).losses[0], "£")
-}
+with Fs, Disk, FileInfo, FileControl = FakeDisk.new()
 
 test "a letter explains why the lot sold for the very amount that she offered" {
-  expect letter(anns_account([lot([(2, 800), (1, 800)]), lot([(1, 900)])])) == """
+  expect saved(sale_of([lot([(2, 800), (1, 800)]), lot([(1, 900)])]))["paddle-1.txt"] == """
     Dear Ann Ash,
 
     Thank you for bidding in Spring Pictures. We are sorry that you did not
@@ -36,31 +27,32 @@ test "a letter explains why the lot sold for the very amount that she offered" {
 }
 
 test "a live bid at her maximum isn't called a written tie" {
-  expect told(lot([(1, 600)], [(2, 600)], channel: :telephone))
+  expect told(1, sale_of([lot([(1, 600)], [(2, 600)], channel: :telephone)]))
     == "It sold for £600. Your written maximum was £600. You held the bid until someone offered "
       + "£600 by telephone, and the first to bid an amount holds it. "
       + "The next bid would have been £700, which is more than we could bid for you."
 }
 
 test "a maximum that was too low is compared with what it fell short of" {
-  expect told(lot([(1, 600), (2, 900)]))
+  expect told(1, sale_of([lot([(1, 600), (2, 900)])]))
     == "It sold for £700. That is above your written maximum of £600."
-  expect told(lot([(1, 499)]))
+  expect told(1, sale_of([lot([(1, 499)])]))
     == "It was not sold. The opening price of £500 was above your written maximum of £499."
-  expect told(lot([(1, 500)], reserve: 900))
+  expect told(1, sale_of([lot([(1, 500)], reserve: 900)]))
     == "It was not sold. Your written maximum was £500. That was below the seller's reserve."
 }
 
 test "the budget is blamed only if the maximum would have reached the price" {
-  expect told(lot([(1, 2000), (2, 900)]), budget: 600)
+  expect told(1, sale_of([lot([(1, 2000), (2, 900)])], [(1, 600)]))
     == "It sold for £700. Your written maximum was £2,000, but only £600 of your budget was "
       + "available. The price went above that, and we never bid past a budget."
-  expect told(lot([(1, 2000)]), budget: 400).ends_with("That was below the opening price of £500.")
-  expect not told(lot([(1, 700)], [(2, 900)]), budget: 600).contains("budget")
+  expect told(1, sale_of([lot([(1, 2000)])], [(1, 400)]))
+    .ends_with("That was below the opening price of £500.")
+  expect not told(1, sale_of([lot([(1, 700)], [(2, 900)])], [(1, 600)])).contains("budget")
 }
 
 test "after a price between two steps, the next bid that's quoted is the next step price" {
-  expect told(lot([(1, 900)], [(2, 850)]), budget: 880)
+  expect told(1, sale_of([lot([(1, 900)], [(2, 850)])], [(1, 880)]))
     == "It sold for £850. Your written maximum was £900, but only £880 of your budget was "
       + "available. You held the bid until someone offered £850 in the room, and the first to bid "
       + "an amount holds it. The next bid would have been £900, which is more than we could bid "
@@ -68,95 +60,95 @@ test "after a price between two steps, the next bid that's quoted is the next st
 }
 
 test "a live bidder is told what became of their last bid" {
-  expect told(lot([(2, 900)], [(1, 600), (1, 800)]))
+  expect told(1, sale_of([lot([(2, 900)], [(1, 600), (1, 800)])]))
     == "It sold for £900. Your bid of £800 in the room was later outbid."
-  expect told(lot([], [(1, 500)], reserve: 900))
+  expect told(1, sale_of([lot([], [(1, 500)], reserve: 900)]))
     == "It was not sold. Your bid of £500 in the room was below the seller's reserve."
 }
 
 test "a live bidder is told why an offer wasn't taken" {
-  expect told(lot([], [(1, 400)])).ends_with("because it was below the opening price of £500.")
-  expect told(lot([(2, 500)], [(1, 500)]))
+  expect told(1, sale_of([lot([], [(1, 400)])]))
+    .ends_with("because it was below the opening price of £500.")
+  expect told(1, sale_of([lot([(2, 500)], [(1, 500)])]))
     .ends_with("because the bidding had already reached £500.")
-  expect told(lot([(2, 500)], [(1, 550)]))
+  expect told(1, sale_of([lot([(2, 500)], [(1, 550)])]))
     .ends_with("because it fell short of the next bid over the standing bid of £500.")
-  expect told(lot([], [(1, 700)]), budget: 600).ends_with("only £600 of your budget was available.")
+  expect told(1, sale_of([lot([], [(1, 700)])], [(1, 600)]))
+    .ends_with("only £600 of your budget was available.")
   on_her_own = lot([], [(1, 500), (1, 900), (2, 600)])
-  expect told(on_her_own).ends_with("held the bid. That bid was later outbid.")
-  expect told_with_log(1, on_her_own).ends_with("held the bid, at £500. That bid was later outbid.")
+  expect told(1, sale_of([on_her_own])).ends_with("held the bid. That bid was later outbid.")
+  expect told(1, sale_with_log([on_her_own]))
+    .ends_with("held the bid, at £500. That bid was later outbid.")
 }
 
 test "an offer between the standing bid and the next step price fell short" {
   lost = lot([], [(2, 800), (3, 950), (1, 975), (2, 1000)])
-  expect told(lost)
+  expect told(1, sale_of([lost]))
     == "It sold for £1,000. Your offer of £975 in the room was below the price that it sold for."
-  expect told_with_log(1, lost)
+  expect told(1, sale_with_log([lost]))
     == "It sold for £1,000. Your offer of £975 in the room could not be taken, because it fell "
       + "short of the next bid over the standing bid of £950."
 }
 
 test "an offer that fell short of the reserve reads as if it fell short of any other step" {
   lost = lot([], [(2, 500), (1, 510), (3, 900)], reserve: each(none, 520, 590))
-  expect told(lost)
+  expect told(1, sale_of([lost]))
     == "It sold for £900. Your offer of £510 in the room was below the price that it sold for."
-  expect told_with_log(1, lost)
+  expect told(1, sale_with_log([lost]))
     == "It sold for £900. Your offer of £510 in the room could not be taken, because it fell "
       + "short of the next bid over the standing bid of £500."
 }
 
 test "every refused offer that reached the price is explained" {
-  text = told(lot([(2, 500)], [(1, 300), (1, 550), (1, 900)]), budget: 600)
+  text = told(1, sale_of([lot([(2, 500)], [(1, 300), (1, 550), (1, 900)])], [(1, 600)]))
   expect text.contains("offer of £550")
     and text.contains("offer of £900")
     and not text.contains("£300")
 }
 
 test "a price that's also the reserve reads like any other price" {
-  at_reserve = told(lot([(2, 2000), (1, 600)], reserve: 850))
+  at_reserve = told(1, sale_of([lot([(2, 2000), (1, 600)], reserve: 850)]))
   expect at_reserve == "It sold for £850. That is above your written maximum of £600."
-  expect at_reserve == told(lot([(1, 600)], [(2, 850)]))
-}
-
-fn told_with_log(reader: bidding.Paddle, lost: Lot) -> Text {
-  records = sale_with_log([lost])
-  explain(disclosure.account_for(reader, records, replay.play(records)).losses[0], "£")
+  expect at_reserve == told(1, sale_of([lot([(1, 600)], [(2, 850)])]))
 }
 
 test "she's told that she held the bid only if she did, just before the winning one" {
-  expect told_with_log(1, logged([(1, 700)], [(3, 500), (1, 600), (4, 600), (4, 700)]))
+  expect told(1, sale_with_log([logged([(1, 700)], [(3, 500), (1, 600), (4, 600), (4, 700)])]))
     .contains("You held the bid until someone offered £700 in the room, and")
   var passed_over = logged([(1, 700)], [(1, 500), (3, 600), (4, 700)])
   passed_over.calls[2].channel = :telephone
-  expect told_with_log(1, passed_over).contains("Someone offered £700 by telephone first, and")
+  expect told(1, sale_with_log([passed_over]))
+    .contains("Someone offered £700 by telephone first, and")
 }
 
 test "a bid that an earlier written bid took over from isn't said to have been outbid" {
   var tied = logged([(1, 500), (2, 500)], [(2, 500), (2, 600), (1, 500)])
   tied.calls[1].channel = :room
-  expect told_with_log(2, tied).ends_with(
+  expect told(2, sale_with_log([tied])).ends_with(
     "you already held the bid, at £500. That bid gave way to an earlier written bid for the same amount."
   )
 }
 
 test "the paragraph on a raised bid ends with her first and latest maximums" {
   raised = "You had raised your maximum from £600 to £900."
-  expect told(lot([(1, 600), (1, 700), (1, 900)], reserve: 1000))
+  expect told(1, sale_of([lot([(1, 600), (1, 700), (1, 900)], reserve: 1000)]))
     == "It was not sold. Your written maximum was £900. That was below the seller's reserve. {raised}"
-  expect told(lot([(1, 600), (1, 900)], [(3, 1000), (1, 1100), (3, 1200)]))
+  expect told(1, sale_of([lot([(1, 600), (1, 900)], [(3, 1000), (1, 1100), (3, 1200)])]))
     == "It sold for £1,200. That is above your written maximum of £900. "
       + "Your bid of £1,100 in the room was later outbid. {raised}"
 }
 
 test "a tie at a raised maximum reads the same whatever the winner left" {
-  expect told(lot([(1, 600), (2, each(900, 7777)), (1, 900)]))
+  expect told(1, sale_of([lot([(1, 600), (2, each(900, 7777)), (1, 900)])]))
     == "It sold for £900. Your written maximum was £900. Another written bid was also good for £900, "
       + "and it had priority because it was in our book before you raised yours to cover that price. "
       + "The next bid would have been £1,000, which is more than we could bid for you. "
       + "You had raised your maximum from £600 to £900."
-  expect told_with_log(1, logged([(1, 600), (1, 900)], [(3, 800), (4, 900)]))
+  expect told(1, sale_with_log([logged([(1, 600), (1, 900)], [(3, 800), (4, 900)])]))
     .contains("Someone offered £900 in the room first, and")
 }
 
 test "a note says nothing of anyone else's raise" {
-  expect told(lot([(2, 600), (1, 700), (2, 900)])) == told(lot([(1, 700), (2, 900)]))
+  expect told(1, sale_of([lot([(2, 600), (1, 700), (2, 900)])]))
+    == told(1, sale_of([lot([(1, 700), (2, 900)])]))
 }

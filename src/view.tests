@@ -1,6 +1,6 @@
-// A Session runs the view with no terminal.
 import system { FakeDisk }
 import ./bidding
+import ./outputs { render, screen_of, single_spaced }
 import ./prices
 import ./sale { Lot, Sale }
 import ./samples { logged, lot, sale_of, sale_with_log, sold, unsold }
@@ -12,41 +12,26 @@ const down = "\x1b[B"
 const right = "\x1b[C"
 const left = "\x1b[D"
 
-fn sample_app() -> App {
-  App.new(
-    sale_of(
-      [lot([(1, 600), (2, 600)]), lot([(2, 3000), (3, 3000)], [(4, 3100)]), lot([])],
-      [(1, 5000)],
-    )
+fn three_lots() -> Sale {
+  sale_of(
+    [lot([(1, 600), (2, 600)]), lot([(2, 3000), (3, 3000)], [(4, 3100)]), lot([])],
+    [(1, 5000)],
   )
 }
 
-fn render(edit session: ui.Session, edit state: App) -> Text {
-  session
-    .render((edit provider) => with ui.View = edit provider { show(edit state, SaleFolder(".")) })
-    .text()
-}
-
-fn screen_after(keys: Str) -> Text { screen_of(sample_app().records, keys) }
-
-fn screen_of(records: Sale, keys: Str) -> Text {
-  var state = App.new(records), session = ui.Session.new((80, 24))
-  session.send_keys(keys)
-  render(edit session, edit state)
-}
+fn screen_after(keys: Str) -> Text { screen_of(three_lots(), keys) }
 
 test "a lot begins with its written bids and no steps" {
   screen = screen_after("")
   expect screen.contains("Opens at £500. No reserve. 2 written bids.")
     and screen.contains("step 0 of 3")
-  expect screen.lines()
-    .any(line => line.words().list().join(" ").contains("Ann Ash £600 £5,000 can bid"))
+  expect screen.lines().any(line => single_spaced(line).contains("Ann Ash £600 £5,000 can bid"))
 }
 
 test "a client who raised is listed once, in her first place, with her latest maximum" {
   screen = screen_of(sale_of([lot([(1, 600), (2, 700), (1, 800), (1, 900)])]), "")
   expect screen.contains("2 written bids.") and screen.count("Ann Ash") == 1
-  rows = screen.lines()[4..6].map(line => line.words().list().join(" "))
+  rows = screen.lines()[4..6].map(line => single_spaced(line))
   expect rows[0].contains("Ann Ash raised £900 - can bid")
   expect rows[1].contains("Bo Birch £700 - can bid")
 }
@@ -145,8 +130,7 @@ test "a wider screen goes back to a line for each written bid only when that fit
   records.currency = "IDR"
   records.bidders[1].name = "Annabel Ashley-Cooper"
   columns = each(80..=120)
-  var state = App.new(records), session = ui.Session.new((columns, 24))
-  entry = entries_for(["Annabel Ashle"], render(edit session, edit state))[0]
+  entry = entries_for(["Annabel Ashle"], screen_of(records, "", (columns, 24)))[0]
   for words in ["raised", "IDR 1,500,000,000", "IDR 2,000,000,000", "can bid"] {
     expect entry.contains(words)
   }
@@ -174,9 +158,7 @@ test "the latest step is in view, even after scrolling up" {
 }
 
 test "a short step back to the usual steps is shown" {
-  var state = App.new(sale_of([lot([(1, 900)], [(2, 850)])])), session = ui.Session.new((120, 24))
-  session.send_keys("\r")
-  screen = render(edit session, edit state)
+  screen = screen_of(sale_of([lot([(1, 900)], [(2, 850)])]), "\r", (120, 24))
   expect screen.contains("A short step of £50 over Bo Birch, back to the usual steps.")
   expect screen.contains("Sold to Ann Ash for £900.")
 }
@@ -191,9 +173,7 @@ test "n opens the note to someone who lost this lot, and l goes back to the same
 }
 
 test "a sale with no losers has no notes" {
-  var state = App.new(sale_of([lot([(1, 500)])])), session = ui.Session.new((80, 24))
-  session.send_keys("n")
-  expect render(edit session, edit state).contains("Nobody lost a lot")
+  expect screen_of(sale_of([lot([(1, 500)])]), "n").contains("Nobody lost a lot")
 }
 
 test "s says where the notes went, until it's dismissed" {
@@ -312,7 +292,7 @@ test "a sale without results has nothing to say about them" {
 }
 
 test "any keys work on a screen of any size" (columns: u8, rows: u8, choices: List<u8>) {
-  var state = if each(false, true) { App.new(queried_sale()) } else { sample_app() }
+  var state = App.new(if each(false, true) { queried_sale() } else { three_lots() })
   var session = ui.Session.new((Int(columns), Int(rows)))
   _ = render(edit session, edit state)
   for choice in choices.first_items(40) {
