@@ -1,6 +1,8 @@
 import system { FakeDisk }
-import ./outputs { saved, told }
-import ./samples { logged, lot, sale_of, sale_with_log }
+import ./bidding { Paddle }
+import ./outputs { reasons, saved, told }
+import ./sale { Sale }
+import ./samples { anns_first, anns_raise, logged, lot, sale_of, sale_with_log, sold, with_written }
 
 with Fs, Disk, FileInfo, FileControl = FakeDisk.new()
 
@@ -112,6 +114,59 @@ test "a price that's also the reserve reads like any other price" {
   expect at_reserve == told(1, sale_of([lot([(1, 600)], [(2, 850)])]))
 }
 
+fn paddles_told_of(figure: Str, records: Sale) -> List<Int> {
+  files = saved(records)
+  [1, 2, 3, 4].filter(paddle => (files.get("paddle-{paddle}.txt") else "").contains(figure))
+}
+
+const outbid_at_500 =
+  "It sold for £1,000. Your offer of £500 in the room was below the price that it sold for."
+
+test "without a log, no note quotes a reserve that the replay went straight to" {
+  records = sale_of([sold(lot([(1, 2000)], [(4, 500), (3, 700), (3, 900)], reserve: 850), 1, 1000)])
+  expect told(4, records) == outbid_at_500
+  expect paddles_told_of("£850", records) == []
+}
+
+test "with a log, a note quotes the standing bid that the room heard" {
+  rows: List<(Paddle, prices.Amount)> = [
+    (4, 500),
+    (1, 600),
+    (3, 700),
+    (1, 800),
+    (4, 600),
+    (3, 900),
+    (1, 1000),
+  ]
+  expect told(4, sale_with_log([sold(logged([(1, 2000)], rows, reserve: 850), 1, 1000)])).ends_with(
+    "Your offer of £600 in the room could not be taken, because the bidding had already reached £800."
+  )
+}
+
+test "without a log, no note quotes a rival's maximum that the replay ran up to" {
+  records = sale_of([sold(lot([(1, 2000), (2, 700)], [(4, 500), (3, 900)]), 1, 1000)])
+  expect told(4, records) == outbid_at_500
+  expect paddles_told_of("£700", records) == [2]
+  expect told(4, sale_of([lot([(1, 700), (2, 700)], [(4, 500)], reserve: 1000)]))
+    == "It was not sold. Your offer of £500 in the room was below the seller's reserve."
+}
+
+test "without a log, an offer that reached the hammer price is told that it stood" {
+  records = sale_of([sold(lot([(1, 900), (2, 700)], [(3, 700), (4, 750)]), 1, 700)])
+  expect told(3, records)
+    .ends_with("could not be taken, because the bidding had already reached £700.")
+  expect told(4, records).ends_with("fell short of the next bid over the standing bid of £700.")
+}
+
+test "without a log, a bidder isn't told at what price she already held the bid" {
+  beaten = "It sold for £1,000. That is above your written maximum of £900."
+  expect told(1, sale_of([lot([(1, 900)], [(1, 1000), (3, 1000)], reserve: 850)]))
+    == "{beaten} Your offer of £1,000 in the room could not be taken, because you already held the "
+      + "bid. That bid was later outbid."
+  expect told(1, sale_of([lot([(1, 900)], [(1, 900), (3, 1000)], reserve: 850)]))
+    == "{beaten} Your offer of £900 in the room was below the price that it sold for."
+}
+
 test "she's told that she held the bid only if she did, just before the winning one" {
   expect told(1, sale_with_log([logged([(1, 700)], [(3, 500), (1, 600), (4, 600), (4, 700)])]))
     .contains("You held the bid until someone offered £700 in the room, and")
@@ -119,6 +174,17 @@ test "she's told that she held the bid only if she did, just before the winning 
   passed_over.calls[2].channel = :telephone
   expect told(1, sale_with_log([passed_over]))
     .contains("Someone offered £700 by telephone first, and")
+}
+
+test "a client who didn't hold the bid is told that someone offered the price first" {
+  rows: List<(Paddle, prices.Amount)> = [(1, 500), (3, 600), (4, 700), (3, 800), (4, 900)]
+  records = sale_with_log([sold(logged([(1, 900)], rows), 4, 900)])
+  expect reasons(records) == [[]]
+  expect told(1, records).contains(
+    "It sold for £900. Your written maximum was £900. Someone offered £900 in the room first, and "
+      + "the first to bid an amount holds it. The next bid would have been £1,000, which is more "
+      + "than we could bid for you."
+  )
 }
 
 test "a bid that an earlier written bid took over from isn't said to have been outbid" {
@@ -136,6 +202,39 @@ test "the paragraph on a raised bid ends with her first and latest maximums" {
   expect told(1, sale_of([lot([(1, 600), (1, 900)], [(3, 1000), (1, 1100), (3, 1200)])]))
     == "It sold for £1,200. That is above your written maximum of £900. "
       + "Your bid of £1,100 in the room was later outbid. {raised}"
+}
+
+test "a raised bid that loses is explained once" {
+  records = with_written([anns_first, anns_raise], [600, 800, 1000])
+  expect saved(records)["paddle-1.txt"].count("Lot 1:") == 1
+  expect told(1, records)
+    == "It sold for £1,000. That is above your written maximum of £900. "
+      + "You had raised your maximum from £600 to £900."
+}
+
+test "a budget binds a bid that was raised twice" {
+  var records = with_written([anns_first, anns_raise, "1,1,700,2026-12-02 09:00"], [600, 800])
+  records.bidders[1].budget = 700
+  expect told(1, records).contains(
+    "It sold for £800. Your written maximum was £900, but only £700 of your budget was available. "
+      + "The price went above that, and we never bid past a budget. "
+      + "You had raised your maximum from £600 to £900."
+  )
+}
+
+test "a client who lost a tie at her raised maximum is told that the other came before her raise" {
+  expect told(1, with_written([anns_first, anns_raise, "1,2,900,2026-12-02 09:00"]))
+    == "It sold for £900. Your written maximum was £900. Another written bid was also good for £900, "
+      + "and it had priority because it was in our book before you raised yours to cover that price. "
+      + "The next bid would have been £1,000, which is more than we could bid for you. "
+      + "You had raised your maximum from £600 to £900."
+}
+
+test "a client who lost a tie at her first maximum is told that the other came before hers" {
+  rows = ["1,2,700,2026-12-01 09:00", "1,1,700,2026-12-02 09:00", "1,1,750,2026-12-03 09:00"]
+  paragraph = told(1, with_written(rows))
+  expect paragraph.starts_with("It sold for £700.")
+    and paragraph.contains("in our book before yours.")
 }
 
 test "a tie at a raised maximum reads the same whatever the winner left" {

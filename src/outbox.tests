@@ -1,5 +1,8 @@
 import system { FakeDisk }
 import tasks
+import ./outputs { saved }
+import ./random_sales { random_sale }
+import ./sale { Sale }
 import ./samples { lot, sale_of, sold, unsold }
 
 with Fs, Disk, FileInfo, FileControl = FakeDisk.new()
@@ -147,4 +150,56 @@ test "whichever call fails or whenever the power is cut, a notes-1 has its held.
   Fs.failing_calls = []
   if is_power_cut { Disk.restart(each(0..6)) }
   if name is not none or io.exists("sale/notes-1") { expect has_note_and_list("notes-1") }
+}
+
+// What the results alone say that a note to this reader must report, in the note's order.
+fn owed_to(reader: Paddle, records: Sale) -> List<Text> {
+  var lost = List<Text>(), bought = List<Text>()
+  for each_lot in records.lots {
+    heading = "Lot {each_lot.number}: {each_lot.title}"
+    match each_lot.recorded {
+      some(:sold(buyer, price)) if buyer == reader =>
+        bought.push("{heading}, for {records.money(price)}")
+      _ if not each_lot.has_bid_from(reader) => {}
+      some(:sold(_, price)) => lost.push("{heading} It sold for {records.money(price)}")
+      else => lost.push("{heading} It was not sold")
+    }
+  }
+
+  lost + bought
+}
+
+fn reported_in(letter: Str) -> List<Text> {
+  lines = letter.lines()
+  var reports = List<Text>()
+  for at, line in lines {
+    if not line.starts_with("Lot ") { continue }
+    reports.push(if line.contains(", for ") { line } else { "{line} {lines[at + 1].cut('.').0}" })
+  }
+
+  reports
+}
+
+test "no saved note contradicts the results, and each loser has a note or a line but not both" {
+  var notes = 0, lines = 0
+  for seed in 0..500 {
+    records = random_sale(seed, has_log: true)
+    files = saved(records)
+    held = files.get("held.txt") else ""
+    for reader in 1..=4 {
+      letter = files.get("paddle-{reader}.txt")
+      is_listed = held.contains("paddle {reader}: ")
+      has_lost =
+        records.lots.any(each => each.has_bid_from(reader) and each.recorded?.buyer() != reader)
+      expect (seed, letter is not none) == (seed, has_lost and not is_listed)
+      if letter is some(text) {
+        expect (seed, reported_in(text)) == (seed, owed_to(reader, records))
+        notes += 1
+      }
+
+      if is_listed { lines += 1 }
+    }
+  }
+
+  expect notes >= 500 and lines >= 500
 }

@@ -3,6 +3,7 @@ import ./bidding { Bid, Channel, Paddle }
 import ./book { Book, WrittenBid }
 import ./prices { Amount, Increments }
 import ./sale { Bidder, Lot, Recorded, Sale }
+import ./sheets
 
 // These have paddles 1 to 4.
 pub const names: List<Text> = ["Ann Ash", "Bo Birch", "Cy Cedar", "Di Dogwood"]
@@ -74,4 +75,23 @@ pub fn sale_of(lots: [Lot], budgets: [(Paddle, Amount)] = []) -> Sale {
 
 pub fn sale_with_log(lots: [Lot], budgets: [(Paddle, Amount)] = []) -> Sale {
   Sale { ..sale_of(lots, budgets), has_log: true }
+}
+
+// Ann leaves £600 on 1 December, and raises it to £900 on the 3rd.
+pub const anns_first = "1,1,600,2026-12-01 09:00"
+pub const anns_raise = "1,1,900,2026-12-03 09:00"
+
+// Reads a sale of one lot from its files. `room` has Cy's bids.
+pub fn with_written(rows: [Str], room: [Int] = []) -> Sale {
+  sheets.read_sale(
+    sheet => sheet is not :log | :results,
+    sheet => match sheet {
+      :sale => "house,title,currency\nGavel & Co,Spring Pictures,£"
+      :increments => "from,step\n0,100"
+      :bidders => "paddle,name,budget\n1,Ann,\n2,Bob,\n3,Cy,"
+      :lots => "lot,title,opening,reserve\n1,Harbour,500,"
+      :written => "lot,paddle,maximum,received\n{rows.join("\n")}"
+      else => "lot,paddle,amount,via\n" + room.map(amount => "1,3,{amount},room").join("\n")
+    },
+  )
 }

@@ -3,7 +3,9 @@ import ./bidding
 import ./outputs { render, screen_of, single_spaced }
 import ./prices
 import ./sale { Lot, Sale }
-import ./samples { logged, lot, sale_of, sale_with_log, sold, unsold }
+import ./samples {
+  anns_first, anns_raise, logged, lot, sale_of, sale_with_log, sold, unsold, with_written,
+}
 
 with Fs, Disk, FileInfo, FileControl = FakeDisk.new()
 
@@ -161,6 +163,13 @@ test "a short step back to the usual steps is shown" {
   screen = screen_of(sale_of([lot([(1, 900)], [(2, 850)])]), "\r", (120, 24))
   expect screen.contains("A short step of £50 over Bo Birch, back to the usual steps.")
   expect screen.contains("Sold to Ann Ash for £900.")
+}
+
+test "a takeover from a raised bid says whose maximum allows no further step" {
+  shown =
+    screen_of(with_written([anns_first, anns_raise, "1,2,700,2026-12-02 09:00"]), "\r", (100, 40))
+  expect single_spaced(shown.replace("│", " "))
+    .contains("Ann's bid dates from a raise. Bob's maximum of £700 allows no further step.")
 }
 
 test "n opens the note to someone who lost this lot, and l goes back to the same step" {
