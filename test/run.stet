@@ -11,6 +11,43 @@ const patience = 60s
 const sample_files = embed "../sample/"
 const logged_sample_files = embed "../sample-with-log/"
 
+// A sale's files, by name.
+type Files { texts: Map<Text, Text> }
+
+fn Files.new(embedded: [(Str, [u8])]) -> Files {
+  Files { texts: Map.of(embedded, ((name, contents)) => ("{name}", contents.utf8_lossy())) }
+}
+
+fn Files.add_row(edit self, name: Str, row: Str) { @texts[name].add("{row}\n") }
+
+fn Files.remove_rows(edit self, name: Str) {
+  headings = "{@texts[name].cut('\n').0}\n"
+  @texts[name] = headings
+}
+
+// Has a sample's increments, and clients and lots of its own, but no bids or results yet.
+fn blank_sale(sample: [(Str, [u8])], clients: Int, lots: Int) -> Files {
+  var files = Files(sample)
+  for name in files.texts.keys() {
+    if name is not "sale.csv" | "increments.csv" { files.remove_rows(name) }
+  }
+
+  for paddle in 0..clients { files.add_row("bidders.csv", "{paddle},Client {paddle},") }
+  for lot in 1..=lots { files.add_row("lots.csv", "{lot},Picture,100,") }
+  files
+}
+
+fn Files.write(self) {
+  io.make_folders("sale")
+  for name, text in @texts { io.save("sale/{name}", text) }
+}
+
+// Each scenario begins with this, so that none depends on what another left in sale/.
+fn begin_with(files: Files) {
+  io.remove_tree("sale")
+  files.write()
+}
+
 // Plays the program's output on `screen`, which is a terminal emulator, until that shows `text`.
 fn wait_for(terminal: net.Conn, edit screen: tui.Pane, text: Str) {
   while not screen.frame(0).text().contains(text) {
@@ -58,13 +95,8 @@ fn drive_after(meddle: fn() fails io.Error, script: [(Str, Str)]) {
   if not exec.wait_for_end(child) is :exited(0) { panic("it didn't end cleanly") }
 }
 
-fn copy_sample() {
-  io.make_folders("sale")
-  for (name, contents) in sample_files { io.save("sale/{name}", contents) }
-}
-
 fn answer_the_absent_bidder() {
-  copy_sample()
+  begin_with(Files(sample_files))
   drive([
     ("\r", "Sold to Hugo Bellamy for £1,500."),
     ("n", "Dear Edith Varga,"),
@@ -77,14 +109,8 @@ fn answer_the_absent_bidder() {
   }
 }
 
-fn copy_logged_sample() {
-  io.remove_tree("sale")
-  io.make_folders("sale")
-  for (name, contents) in logged_sample_files { io.save("sale/{name}", contents) }
-}
-
 fn check_the_log_against_the_results() {
-  copy_logged_sample()
+  begin_with(Files(logged_sample_files))
   drive([
     ("", "1 lot queried"),
     ("c", "£600  Noor Rahman (written), not in the log"),
@@ -107,11 +133,11 @@ fn check_the_log_against_the_results() {
 
 // On a real disk, the check has to follow the folder's name just as the save does.
 fn swap_the_folder_while_open() {
-  copy_logged_sample()
+  begin_with(Files(logged_sample_files))
   drive_after(
     () => {
       io.rename("sale", "earlier")
-      copy_sample()
+      Files(sample_files).write()
     },
     [("s", ".csv has changed since this sale")],
   )
@@ -123,17 +149,9 @@ fn swap_the_folder_while_open() {
 
 // Sends `signal` as soon as the first of 10,000 notes is there, and then saves the sample's notes.
 fn cut_a_save_short(signal: unix.SignalKind) {
-  io.remove_tree("sale")
-  copy_sample()
-  var bidders = "paddle,name,budget\n", live = "lot,paddle,amount,via\n"
-  for paddle in 0..=10_000 {
-    bidders.add("{paddle},Client {paddle},\n")
-    live.add("1,{paddle},1000,room\n")
-  }
-
-  io.save("sale/bidders.csv", bidders)
-  io.save("sale/written.csv", "lot,paddle,maximum,received\n")
-  io.save("sale/live.csv", live)
+  var files = blank_sale(sample_files, clients: 10_001, lots: 1)
+  for paddle in 0..=10_000 { files.add_row("live.csv", "1,{paddle},1000,room") }
+  begin_with(files)
   child = start()
   terminal = Exec.stream(child, :input) else panic("it has no terminal")
   var screen = tui.Pane.new(80, 24, 0)
@@ -147,7 +165,7 @@ fn cut_a_save_short(signal: unix.SignalKind) {
 
   _ = exec.stop(child, signal, patience)
   left = io.list_names("sale/notes-1-unfinished")
-  copy_sample()
+  Files(sample_files).write()
   drive([("s", "Saved 6 notes in notes-2")])
   folders = io.list_names("sale").filter(name => name.starts_with("notes"))
   if folders != ["notes-1-unfinished", "notes-2"] { panic("the saves left {folders}") }
@@ -157,90 +175,66 @@ fn cut_a_save_short(signal: unix.SignalKind) {
 
 // The sale has 10,000 lots and 300,000 bids, and its last lot takes two million steps.
 fn replay_a_huge_sale() {
-  var bidders = "paddle,name,budget\n", lots = "lot,title,opening,reserve\n"
-  var written = "lot,paddle,maximum,received\n", live = "lot,paddle,amount,via\n"
-  for paddle in 0..100 { bidders.add("{paddle},Client {paddle},\n") }
+  var files = blank_sale(sample_files, clients: 100, lots: 10_000)
   for lot in 1..=10_000 {
-    lots.add("{lot},Picture,100,\n")
     maximum = if lot == 10_000 { 1_000_000_000 } else { 5000 }
     for at in 0..10 {
-      written.add("{lot},{(lot + at) % 100},{maximum},2026-12-01 09:15\n")
+      files.add_row("written.csv", "{lot},{(lot + at) % 100},{maximum},2026-12-01 09:15")
     }
 
     for at in 0..20 {
-      live.add("{lot},{(lot + 50 + at) % 100},{5500 + 500 * at},room\n")
+      files.add_row("live.csv", "{lot},{(lot + 50 + at) % 100},{5500 + 500 * at},room")
     }
   }
 
-  copy_sample()
-  io.save("sale/bidders.csv", bidders)
-  io.save("sale/lots.csv", lots)
-  io.save("sale/written.csv", written)
-  io.save("sale/live.csv", live)
+  begin_with(files)
   drive([("/10000\r\r", "Sold to Client 0 for £1,000,000,000."), ("s", "Saved 100 notes")])
 }
 
 // On each of 10,000 lots, ten clients raise twice, to the same maximum. The rows are latest first.
 fn replay_a_huge_sale_of_raises() {
-  var bidders = "paddle,name,budget\n", lots = "lot,title,opening,reserve\n"
-  var written = "lot,paddle,maximum,received\n"
-  for paddle in 0..100 { bidders.add("{paddle},Client {paddle},\n") }
+  var files = blank_sale(sample_files, clients: 100, lots: 10_000)
   for lot in 1..=10_000 {
-    lots.add("{lot},Picture,100,\n")
     for day in reverse 1..4 {
       for at in 0..10 {
-        written.add("{lot},{(lot + at) % 100},{1000 * day},2026-12-0{day} 09:15\n")
+        files.add_row("written.csv", "{lot},{(lot + at) % 100},{1000 * day},2026-12-0{day} 09:15")
       }
     }
   }
 
-  copy_sample()
-  io.save("sale/bidders.csv", bidders)
-  io.save("sale/lots.csv", lots)
-  io.save("sale/written.csv", written)
-  io.save("sale/live.csv", "lot,paddle,amount,via\n")
+  begin_with(files)
   drive([("", "raised"), ("\r", "Sold to Client 1 for £3,000."), ("s", "Saved 100 notes")])
 }
 
 // The log has 300,000 rows, from 20,000 bidders. Each of its 10,000 lots is queried but the first.
 fn check_a_huge_log() {
-  var bidders = "paddle,name,budget\n", lots = "lot,title,opening,reserve\n"
-  var written = "lot,paddle,maximum,received\n", log = "lot,paddle,amount,via\n"
-  var results = "lot,paddle,price\n"
-  for paddle in 2..=20_001 { bidders.add("{paddle},Client {paddle},\n") }
+  var files = blank_sale(logged_sample_files, clients: 20_002, lots: 10_000)
   for lot in 1..=10_000 {
     (absent, present) = (2 * lot, 2 * lot + 1)
-    lots.add("{lot},Picture,100,\n")
-    written.add("{lot},{absent},1500,2026-12-01 09:15\n")
+    files.add_row("written.csv", "{lot},{absent},1500,2026-12-01 09:15")
     for price in 100..=1500 by 100 {
-      log.add("{lot},{present},1,room\n")
-      log.add(
-        if price % 200 == 0 {
-          "{lot},{present},{price},room\n"
-        } else {
-          "{lot},{absent},{price},written\n"
-        }
-      )
+      (bidder, via) = if price % 200 == 0 { (present, "room") } else { (absent, "written") }
+      files.add_row("log.csv", "{lot},{present},1,room")
+      files.add_row("log.csv", "{lot},{bidder},{price},{via}")
     }
 
-    results.add("{lot},{if lot == 1 { absent } else { present }},1500\n")
+    files.add_row("results.csv", "{lot},{if lot == 1 { absent } else { present }},1500")
   }
 
-  copy_logged_sample()
-  io.save("sale/bidders.csv", bidders)
-  io.save("sale/lots.csv", lots)
-  io.save("sale/written.csv", written)
-  io.save("sale/log.csv", log)
-  io.save("sale/results.csv", results)
+  begin_with(files)
   drive([("", "9,999 lots queried"), ("c", "sold to Client 5 for"), ("s", "Held 19,998 notes")])
   if io.read_text("sale/notes-1/held.txt").lines().size != 19_998 { panic("held.txt isn't whole") }
 }
 
 // Two clients have each left `maximum` on lot 3, as a way of saying "at any price".
 fn refuse_an_endless_lot(maximum: Int) {
-  copy_sample()
-  rows = [11, 12].map(paddle => "3,{paddle},{maximum},2026-12-01 09:15\n").join("")
-  io.save("sale/written.csv", "lot,paddle,maximum,received\n{rows}")
+  var files = Files(sample_files)
+  files.remove_rows("written.csv")
+  for paddle in [11, 12] {
+    files.add_row("written.csv", "3,{paddle},{maximum},2026-12-01 09:15")
+  }
+
+  begin_with(files)
   program = settings.program("PROGRAM") else panic("PROGRAM isn't set")
   ended = exec.run("{program} sale", timeout: patience)
   complaint = ended.error.utf8_lossy()
