@@ -1,7 +1,7 @@
 import system { FakeDisk }
-import ./outputs { down, render, screen_of, single_spaced }
+import ./outputs { down, end, render, screen_of, single_spaced }
 import ./prices
-import ./sale { Lot }
+import ./sale { Bidder, Lot }
 import ./samples { lot, sale_of }
 
 with Fs, Disk, FileInfo, FileControl = FakeDisk.new()
@@ -12,6 +12,16 @@ test "a client who raised is listed once, in her first place, with her latest ma
   rows = screen.lines()[4..6].map(line => single_spaced(line))
   expect rows[0].contains("Ann Ash raised £900 - can bid")
   expect rows[1].contains("Bo Birch £700 - can bid")
+}
+
+test "four written bids are listed, and the rest scroll" {
+  names: List<Text> = ["Ann", "Bob", "Cy", "Dee", "Eve", "Fay"]
+  var records = sale_of([lot(List.filled_by(names.size, at => (at + 1, 900)))])
+  for at, name in names { records.bidders[at + 1] = Bidder { name } }
+  (first, scrolled) = (screen_of(records, ""), screen_of(records, "\t{end}"))
+  expect first.contains("6 written bids.")
+  expect names.filter(name => first.contains(name)) == ["Ann", "Bob", "Cy", "Dee"]
+  expect names.filter(name => scrolled.contains(name)) == ["Cy", "Dee", "Eve", "Fay"]
 }
 
 test "the mark on a raised bid shows in 80 columns, whatever the name and the amounts" {

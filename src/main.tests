@@ -10,6 +10,14 @@ test "q quits, and the terminal is put back" {
   expect Stdout.out.contains("Sold to Hugo Bellamy for £1,500.")
 }
 
+test "q quits while a save's notice is showing" {
+  run_as_written()
+  write_sale_with_result()
+  io.remove("sale/results.csv")
+  for at, key in [" ", "n", "\x1b", "s", "q"] { Stdin.after(1s * (at + 1), key) }
+  expect main() == 0 and Stdout.out.contains("Saved 1 note")
+}
+
 test "Ctrl-C isn't a success" {
   run_as_written()
   Stdin.after(1s, "\x03")

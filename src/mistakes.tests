@@ -18,6 +18,12 @@ test "a mistake is reported with its file and line" {
     and Log.lines == ["lotwon: live.csv, line 2: paddle 99 isn't in bidders.csv"]
 }
 
+test "an increment from above the largest amount is refused" {
+  run_as_written()
+  io.save("sale/increments.csv", "from,step\n0,100\n2000000000000000000,100\n")
+  expect run_main() == 1 and Log.lines == ["lotwon: increments.csv, line 3: from is too large"]
+}
+
 test "a letter that isn't UTF-8 is reported with its line" {
   run_as_written()
   rows = List.filled_by(50, at => "{at},Client {at},\n").join("")

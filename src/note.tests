@@ -108,6 +108,12 @@ test "every refused offer that reached the price is explained" {
     and not text.contains("£300")
 }
 
+test "an offer that was refused twice is explained once" {
+  expect told(3, sale_of([lot([(1, 900)], [(3, 500), (3, 500)])]))
+    == "It sold for £500. Your offer of £500 in the room could not be taken, because the bidding "
+      + "had already reached £500."
+}
+
 test "a price that's also the reserve reads like any other price" {
   at_reserve = told(1, sale_of([lot([(2, 2000), (1, 600)], reserve: 850)]))
   expect at_reserve == "It sold for £850. That is above your written maximum of £600."

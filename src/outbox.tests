@@ -1,6 +1,6 @@
 import system { FakeDisk }
 import tasks
-import ./outputs { saved }
+import ./outputs { saved, told }
 import ./random_sales { random_sale }
 import ./sale { Sale }
 import ./samples { lot, sale_of, sold, unsold }
@@ -21,6 +21,15 @@ test "each loser's note is saved under their own paddle" {
   expect io.list_names("sale/notes-1") == ["paddle-2.txt", "paddle-3.txt"]
   expect io.read_text("sale/notes-1/paddle-2.txt").starts_with("Dear Bo Birch,")
   expect io.read_text("sale/notes-1/paddle-3.txt").starts_with("Dear Cy Cedar,")
+}
+
+test "of two people with one name, only the loser has a note, in the sale's currency" {
+  var records = sale_of([lot([(1, 700), (2, 700)])])
+  records.currency = "CHF"
+  for paddle in [1, 2] { records.bidders[paddle].name = "John Smith" }
+  files = saved(records)
+  expect files.keys() == ["paddle-2.txt"] and files["paddle-2.txt"].starts_with("Dear John Smith,")
+  expect told(2, records).starts_with("It sold for CHF 700. Your written maximum was CHF 700.")
 }
 
 test "saving again leaves an edited note alone" {

@@ -33,11 +33,12 @@ pub fn reasons(records: Sale) -> List<List<Reason>> {
   List.filled_by(records.lots.size, at => audit.queried.get(at) else [])
 }
 
-// What the arrow keys send.
+// What these keys send.
 pub const up = "\x1b[A"
 pub const down = "\x1b[B"
 pub const right = "\x1b[C"
 pub const left = "\x1b[D"
+pub const end = "\x1b[F"
 
 // A Session runs the view with no terminal.
 pub fn render(edit session: ui.Session, edit state: App) -> Text {

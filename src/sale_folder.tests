@@ -1,4 +1,5 @@
 // Whether the real main saves notes once a sale's files have been touched.
+import file_details
 import tasks
 import extra/tui
 import ./main { run_main, sample_files, sold_to_cy, write_logged_sale, write_sale_with_result }
@@ -63,6 +64,18 @@ test "a save is refused after a correction, until the file has its old contents 
   expect notices[1].starts_with("Saved 1 note in notes-1,")
   expect notices[2].starts_with("Saved 1 note in notes-2,")
   expect saves() == ["notes-1", "notes-2"]
+}
+
+test "of several changed files the first is named, even if it's now a named pipe" {
+  write_sale_with_result()
+  notices = save_after(2, done => if done == 0 {
+    for name in ["results.csv", "lots.csv"] { make_change(:blank_line, name) }
+  } else {
+    io.remove("sale/bidders.csv")
+    file_details.make_pipe("sale/bidders.csv", 0x1ff)
+  })
+
+  expect notices == [refusal_for("lots.csv"), refusal_for("bidders.csv")] and saves() == []
 }
 
 test "a save is refused if another sale has taken the folder's name" {

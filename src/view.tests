@@ -48,6 +48,13 @@ test "a short step back to the usual steps is shown" {
   expect screen.contains("Sold to Ann Ash for £900.")
 }
 
+test "a takeover gives the seconds of a time only if it has any" {
+  records = with_written(["1,2,600,2026-12-01 09:00:30", "1,1,600,2026-12-01 09:00:00"])
+  shown = single_spaced(screen_of(records, "\r").replace("│", " "))
+  expect shown.contains("as the earlier written bid: 2026-12-01 09:00 against 2026-12-01 09:00:30.")
+  expect shown.contains("Sold to Ann for £600.")
+}
+
 test "a takeover from a raised bid says whose maximum allows no further step" {
   shown =
     screen_of(with_written([anns_first, anns_raise, "1,2,700,2026-12-02 09:00"]), "\r", (100, 40))
@@ -64,8 +71,21 @@ test "n opens the note to someone who lost this lot, and l goes back to the same
   expect screen_after("  nl") == screen_after("  ")
 }
 
+test "Esc goes back from the notes to the same step" {
+  records = sale_of([lot([(1, 900)], [(3, 1000)])])
+  expect screen_of(records, " n") != screen_of(records, " ")
+  expect screen_of(records, " n\x1b") == screen_of(records, " ")
+}
+
 test "a sale with no losers has no notes" {
   expect screen_of(sale_of([lot([(1, 500)])]), "n").contains("Nobody lost a lot")
+}
+
+test "with no notes, a save isn't offered, and s does nothing" {
+  records = sale_of([lot([(1, 900)])])
+  names = io.list_names(".")
+  expect screen_after("").contains("s save") and not screen_of(records, "").contains("save")
+  expect screen_of(records, "s") == screen_of(records, "") and io.list_names(".") == names
 }
 
 test "s says where the notes went, until it's dismissed" {

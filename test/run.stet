@@ -1,5 +1,6 @@
 // Types into the built program, PROGRAM, on a terminal of its own, and checks what it draws.
 import exec
+import file_details
 import io
 import net
 import settings
@@ -147,6 +148,20 @@ fn swap_the_folder_while_open() {
   io.remove_tree("earlier")
 }
 
+// Reading a real pipe would wait for ever, since nothing writes to it.
+fn replace_a_file_with_a_pipe() {
+  begin_with(Files(sample_files))
+  drive_after(
+    () => {
+      io.remove("sale/bidders.csv")
+      file_details.make_pipe("sale/bidders.csv", 0x1ff)
+    },
+    [("s", "bidders.csv has changed")],
+  )
+
+  if io.list_names("sale").size != sample_files.size { panic("it made a folder") }
+}
+
 // Sends `signal` as soon as the first of 10,000 notes is there, and then saves the sample's notes.
 fn cut_a_save_short(signal: unix.SignalKind) {
   var files = blank_sale(sample_files, clients: 10_001, lots: 1)
@@ -255,5 +270,6 @@ fn main() {
   refuse_an_endless_lot(1_000_000_000_000_000_000)
   check_the_log_against_the_results()
   swap_the_folder_while_open()
+  replace_a_file_with_a_pipe()
   check_a_huge_log()
 }
