@@ -1,7 +1,7 @@
 // What one bidder may be told: their own bids, and what anyone in the saleroom heard. A note is
 // written from an Account and nothing else, so keep other people's names and limits, and the
 // sellers' reserves, out of these types.
-import ./bidding { Channel, Order, Paddle, Refusal, Step }
+import ./bidding { Channel, Order, Paddle, Step }
 import ./prices { Amount }
 import ./replay { PlayedLot }
 import ./sale { Lot, Sale }
@@ -9,12 +9,20 @@ import ./sale { Lot, Sale }
 // How a lot sold. `next` is what the next bid would have been.
 pub data Hammer { price: Amount, channel: Channel, next: Int }
 
-// The bid that stood when an offer was made. Only a log says what the room heard. Without one it's
-// `unlogged`, since the replay's figure may be the reserve, or a maximum that was never bid.
-pub type Standing = no_bid | logged(Amount) | unlogged
+// How the standing bid kept an offer from being taken.
+pub type Obstacle = too_low | already_leading
+
+// What became of an offer. Only a log says what standing bid the room heard. Without one, the
+// replay's figure may be the reserve, or a maximum that was never bid.
+pub type Answer =
+  | taken
+  | over_budget
+  | below_opening
+  | blocked_with_log(Obstacle, standing: Amount)
+  | blocked_without_log(Obstacle)
 
 // One of the bidder's own live bids.
-pub data Offer { amount: Amount, channel: Channel, standing: Standing, refusal: Refusal? }
+pub data Offer { amount: Amount, channel: Channel, answer: Answer }
 
 pub data Loss {
   number: Text,
@@ -130,16 +138,23 @@ fn loss_for(paddle: Paddle, lot: Lot, played: PlayedLot) -> Loss {
 
 fn offer_by(paddle: Paddle, step: Step, is_logged: Bool) -> Offer? {
   if step.bid.paddle != paddle or step.bid.channel is :written { return none }
-  Offer {
-    amount: step.bid.amount,
-    channel: step.bid.channel,
-    standing: match step.before {
-      none => :no_bid
-      some(bid) if is_logged => :logged(bid.amount)
-      some(_) => :unlogged
-    },
-    refusal: if step.move is :refused(reason) { reason } else { none },
+  Offer { amount: step.bid.amount, channel: step.bid.channel, answer: answer_to(step, is_logged) }
+}
+
+fn answer_to(live: Step, is_logged: Bool) -> Answer {
+  :refused(reason) = live.move else return :taken
+  match (reason, live.before) {
+    (:over_budget, _) => :over_budget
+    (:too_low, none) => :below_opening
+    (:too_low, some(standing)) => blocked(:too_low, standing.amount, is_logged)
+    (:already_leading, some(standing)) => blocked(:already_leading, standing.amount, is_logged)
+    (:already_leading, none) | (:over_maximum, _) | (:wrong_price, _) =>
+      panic("the bidding never refuses a live bid like that")
   }
+}
+
+fn blocked(obstacle: Obstacle, standing: Amount, is_logged: Bool) -> Answer {
+  if is_logged { :blocked_with_log(obstacle, standing) } else { :blocked_without_log(obstacle) }
 }
 
 // The rules, as the claims above use them.
@@ -155,14 +170,22 @@ pub spec fn live_steps(paddle: Paddle, steps: [Step]) -> [Step] {
 }
 
 pub spec fn is_true_offer(offer: Offer, step: Step, is_logged: Bool) -> Bool {
-  offer.amount == step.bid.amount
-    and offer.channel == step.bid.channel
-    and (match offer.standing {
-      :no_bid => step.before is none
-      :logged(price) => is_logged and step.before?.amount == price
-      :unlogged => not is_logged and step.before is not none
-    })
-    and if offer.refusal is some(reason) { step.move == :refused(reason) } else { step.is_taken() }
+  offer.amount == step.bid.amount and offer.channel == step.bid.channel and match offer.answer {
+    :taken => step.is_taken()
+    :over_budget => step.move is :refused(:over_budget)
+    :below_opening => step.move is :refused(:too_low) and step.before is none
+    :blocked_with_log(obstacle, standing) =>
+      is_logged and is_true_obstacle(obstacle, step) and step.before?.amount == standing
+    :blocked_without_log(obstacle) =>
+      not is_logged and is_true_obstacle(obstacle, step) and step.before is not none
+  }
+}
+
+pub spec fn is_true_obstacle(obstacle: Obstacle, step: Step) -> Bool {
+  match obstacle {
+    :too_low => step.move is :refused(:too_low)
+    :already_leading => step.move is :refused(:already_leading)
+  }
 }
 
 pub spec fn are_offers(offers: [Offer], paddle: Paddle, played: PlayedLot) -> Bool {

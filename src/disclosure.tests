@@ -25,7 +25,7 @@ test "an account has the bidder's own bids, and the price that everyone heard" {
       hammer: Hammer { price: 900, channel: :written, next: 1000 },
       maximum: 600,
       budget_left: 1500,
-      offers: [Offer { amount: 750, channel: :room, standing: :unlogged, refusal: :too_low }],
+      offers: [Offer { amount: 750, channel: :room, answer: :blocked_without_log(:too_low) }],
     },
   ]
 }

@@ -2,7 +2,7 @@
 import unicode
 import unicode/wrapping
 import ./bidding { Channel }
-import ./disclosure { Account, Hammer, Loss, Offer }
+import ./disclosure { Account, Hammer, Loss, Obstacle, Offer }
 import ./prices
 
 const line_width = 72.0
@@ -120,44 +120,55 @@ fn Explainer.who_was_first(self, hammer: Hammer) -> Text {
 // The bidder's last bid that was taken, and any refused one that they might think should have won:
 // their highest offer, or one that reached the price.
 fn telling_offers(loss: Loss) -> List<Offer> {
-  last_taken = loss.offers.last_where(offer => offer.refusal is none)?.amount
+  last_taken = loss.offers.last_where(offer => offer.answer is :taken)?.amount
   highest = loss.offers.map(offer => offer.amount).max()
   loss.offers.filter(offer => {
-    if offer.refusal is none { return offer.amount == last_taken }
+    if offer.answer is :taken { return offer.amount == last_taken }
     offer.amount == highest or (loss.hammer is some(hammer) and offer.amount >= hammer.price)
   })
 }
 
 fn Explainer.live(self, offer: Offer) -> Text {
-  bid = "{@money(offer.amount)} {manner(offer.channel)}"
-  fate = if @loss.hammer is none { "was below the seller's reserve" } else { "was later outbid" }
-  refusal = offer.refusal else return "Your bid of {bid} {fate}."
-  if offer.standing is :unlogged and refusal is :too_low | :already_leading {
-    hammer = @loss.hammer else return "Your offer of {bid} was below the seller's reserve."
-    if offer.amount < hammer.price {
-      return "Your offer of {bid} was below the price that it sold for."
-    }
-  }
-
-  reason: Text = match (refusal, offer.standing) {
-    (:over_budget, _) => {
+  match offer.answer {
+    :taken => "Your bid of {@quote(offer)} {@fate()}."
+    :over_budget => {
       left = @loss.budget_left else panic("there's a budget to be over")
-      "only {@money(left)} of your budget was available"
+      @not_taken(offer, "only {@money(left)} of your budget was available")
     }
-    // With a log, an offer can be heard before an earlier written bid has taken over.
-    (:already_leading, :logged(price)) if @loss.hammer?.price == price => "you already held the bid, at {@money(price)}. That bid gave way to an earlier written bid for the same amount"
-    (:already_leading, :logged(price)) =>
-      "you already held the bid, at {@money(price)}. That bid {fate}"
-    (:already_leading, :unlogged) => "you already held the bid. That bid {fate}"
-    (:already_leading, :no_bid) => panic("a leader has a standing bid")
-    (:over_maximum, _) | (:wrong_price, _) => panic("only a written row is refused for that")
-    (:too_low, :logged(price)) => @too_low(offer, price)
-    // It reached the hammer price and was still too low, so that's the bid that stood.
-    (:too_low, :unlogged) => @too_low(offer, @loss.hammer?.price else panic("the lot was sold"))
-    (:too_low, :no_bid) => "it was below the opening price of {@money(@loss.opening)}"
+    :below_opening => @not_taken(offer, "it was below the opening price of {@money(@loss.opening)}")
+    :blocked_with_log(obstacle, standing) => @with_log(offer, obstacle, standing)
+    :blocked_without_log(obstacle) => @without_log(offer, obstacle)
+  }
+}
+
+// The room heard the standing bid, so the note may quote it.
+fn Explainer.with_log(self, offer: Offer, obstacle: Obstacle, standing: Int) -> Text {
+  held = "you already held the bid, at {@money(standing)}. That bid"
+  reason: Text = match obstacle {
+    :too_low => @too_low(offer, standing)
+    // An offer can be heard before an earlier written bid has taken over.
+    :already_leading if @loss.hammer?.price == standing =>
+      "{held} gave way to an earlier written bid for the same amount"
+    :already_leading => "{held} {@fate()}"
   }
 
-  "Your offer of {bid} could not be taken, because {reason}."
+  @not_taken(offer, reason)
+}
+
+// Nobody may have heard the standing bid, so the offer is compared with how the lot ended.
+fn Explainer.without_log(self, offer: Offer, obstacle: Obstacle) -> Text {
+  hammer = @loss.hammer else return "Your offer of {@quote(offer)} was below the seller's reserve."
+  if offer.amount < hammer.price {
+    return "Your offer of {@quote(offer)} was below the price that it sold for."
+  }
+
+  reason: Text = match obstacle {
+    // It reached the hammer price and was still too low, so that's the bid that stood.
+    :too_low => @too_low(offer, hammer.price)
+    :already_leading => "you already held the bid. That bid {@fate()}"
+  }
+
+  @not_taken(offer, reason)
 }
 
 // The next bid may have been the reserve, so it's given no figure.
@@ -167,4 +178,15 @@ fn Explainer.too_low(self, offer: Offer, standing: Int) -> Text {
   } else {
     "the bidding had already reached {@money(standing)}"
   }
+}
+
+fn Explainer.not_taken(self, offer: Offer, reason: Str) -> Text {
+  "Your offer of {@quote(offer)} could not be taken, because {reason}."
+}
+
+fn Explainer.quote(self, offer: Offer) -> Text { "{@money(offer.amount)} {manner(offer.channel)}" }
+
+// What became of a bid of theirs that had been taken.
+fn Explainer.fate(self) -> Str {
+  if @loss.hammer is none { "was below the seller's reserve" } else { "was later outbid" }
 }
