@@ -7,6 +7,7 @@ import ./disclosure { Loss, Offer, Purchase, account_for, live_steps, lots_bough
 import ./note
 import ./replay { PlayedLot, is_replay, play }
 import ./sale { Lot, Sale }
+import ./unspent
 
 // A note depends only on the catalogue, its reader's own affairs and what they witnessed. Nothing
 // is required of the reserves, or of anyone else's name, paddle, maximum, budget or time of
@@ -30,7 +31,7 @@ pub proof fn note_tells_nothing_new(reader: Paddle, a: Sale, b: Sale) {
 // Nor does what they witnessed give away an unspent maximum or budget, such as through the price.
 pub proof fn note_hides_unspent_limits(reader: Paddle, a: Sale, b: Sale) {
   require has_same_catalogue(a, b), has_same_affairs(reader, a, b)
-  require differ_only_in_unspent(play(a), play(b))
+  require unspent.sales_differ_only_in_unspent(play(a), play(b))
 
   claim if account_for(reader, a, play(a)) returns of_a
       and account_for(reader, b, play(b)) returns of_b {
@@ -48,12 +49,6 @@ pub proof fn note_hides_unspent_limits(reader: Paddle, a: Sale, b: Sale) {
   }
 
   note_tells_nothing_new(reader, a, b)
-}
-
-pub spec fn differ_only_in_unspent(a: [PlayedLot], b: [PlayedLot]) -> Bool {
-  a.size == b.size and every at, lot in a {
-    lot.auction.differs_only_in_unspent(b[at].auction, lot.outcome)
-  }
 }
 
 // Only a log says what bid stood when the reader made theirs, and whether they held the bid just

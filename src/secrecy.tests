@@ -153,6 +153,6 @@ test "the proof covers a limit that won, was jumped over or was held back" {
   way = each(0..7)
   (a, b) = (sale_with_unspent(800, way), sale_with_unspent(7777, way))
   claim has_same_catalogue(a, b) and has_same_affairs(1, a, b)
-  claim differ_only_in_unspent(play(a), play(b))
+  claim unspent.sales_differ_only_in_unspent(play(a), play(b))
   expect note_to(1, a) == note_to(1, b)
 }

@@ -4,7 +4,7 @@ part of bidding
 pub proof fn unspent_limits_change_no_step(a: Auction, b: Auction, of_a: Outcome, of_b: Outcome) {
   require a.is_fair_outcome(of_a), a.is_whole_run(of_a.steps)
   require b.is_fair_outcome(of_b), b.is_whole_run(of_b.steps)
-  require a.differs_only_in_unspent(b, of_a)
+  require unspent.lots_differ_only_in_unspent(a, b, of_a)
 
   claim of_a == of_b
 
@@ -15,7 +15,7 @@ pub proof fn unspent_limits_change_no_step(a: Auction, b: Auction, of_a: Outcome
 
 proof fn same_first_steps(a: Auction, b: Auction, of_a: Outcome, steps: [Step], count: Int) {
   require a.is_fair_outcome(of_a), a.is_whole_run(of_a.steps), b.is_whole_run(steps)
-  require a.differs_only_in_unspent(b, of_a)
+  require unspent.lots_differ_only_in_unspent(a, b, of_a)
   require 0 <= count <= min(of_a.steps.size, steps.size)
 
   claim of_a.steps[..count] == steps[..count]
@@ -27,7 +27,9 @@ proof fn same_first_steps(a: Auction, b: Auction, of_a: Outcome, steps: [Step], 
 }
 
 proof fn same_turn(a: Auction, b: Auction, of_a: Outcome, count: Int) {
-  require a.is_fair_outcome(of_a), a.is_whole_run(of_a.steps), a.differs_only_in_unspent(b, of_a)
+  require a.is_fair_outcome(of_a),
+    a.is_whole_run(of_a.steps),
+    unspent.lots_differ_only_in_unspent(a, b, of_a)
   require 0 <= count <= of_a.steps.size
 
   claim a.next_step(of_a.steps[..count]) == b.next_step(of_a.steps[..count])
@@ -61,7 +63,8 @@ proof fn same_house_step(a: Auction, b: Auction, standing: Bid?, winner: Bid?) {
   require a.terms == b.terms, a.book.size == b.book.size
   require every at, order in a.book {
     order.paddle == b.book[at].paddle
-      and (both_cover(winner, order, b.book[at]) or a.answer_alike(order, b.book[at], standing))
+      and (unspent.both_cover(winner, order, b.book[at])
+        or unspent.answer_alike(a.terms, order, b.book[at], standing))
   }
 
   require if winner is some(bid) {
