@@ -70,7 +70,7 @@ pub type Refusal =
   | too_low      // only for a live bid
 
 pub type Move =
-  | raise             // The house bids the asking price.
+  | at_asking         // The house bids the asking price.
   | to_reserve        // The house goes past the asking price, to the reserve.
   | priority          // An earlier written bid takes over from a later one, at the same price.
   | live              // A live bid is taken.
@@ -114,9 +114,9 @@ fn Auction.priority_step(self, standing: Bid) -> Step? {
   Step { before: standing, bid: Bid { ..standing, paddle: earliest.paddle }, move: :priority }
 }
 
-// A client who can meet the reserve goes straight to it. If they led below it and nobody else bid,
-// they could only get there by outbidding themselves.
-fn Auction.raising_step(self, standing: Bid?) -> Step? {
+// The house bids the asking price, but a client who can meet the reserve goes straight to it. If
+// they led below it and nobody else bid, they could only get there by outbidding themselves.
+fn Auction.higher_step(self, standing: Bid?) -> Step? {
   asking = @terms.asking(standing?.amount)
   next =
     try @book.first_where(order => not leads(order.paddle, standing) and order.limit() >= asking)
@@ -125,7 +125,7 @@ fn Auction.raising_step(self, standing: Bid?) -> Step? {
     return Step { before: standing, bid: Bid { ..bid, amount: reserve }, move: :to_reserve }
   }
 
-  Step { before: standing, bid, move: :raise }
+  Step { before: standing, bid, move: :at_asking }
 }
 
 // The house's next bid for an absent client, if it has one.
@@ -139,17 +139,18 @@ fn Auction.house_step(self, standing: Bid?) -> Step? {
   claim if result is none { @is_settled(standing) }
 
   if standing is some(bid) and @priority_step(bid) is some(step) { return step }
-  @raising_step(standing)
+  @higher_step(standing)
 }
 
-fn Auction.refusal(self, call: Call, standing: Bid?) -> Refusal? {
-  if call.budget_left is some(left) and call.amount > left { return :over_budget }
+// What becomes of a bid from the room or by telephone.
+fn Auction.live_move(self, call: Call, standing: Bid?) -> Move {
+  if call.budget_left is some(left) and call.amount > left { return :refused(:over_budget) }
   if standing is some(own) and own.paddle == call.paddle {
     reaches_reserve = not @terms.meets_reserve(own.amount) and @terms.meets_reserve(call.amount)
-    if not reaches_reserve { return :already_leading }
+    if not reaches_reserve { return :refused(:already_leading) }
   }
 
-  if call.amount < @terms.asking(standing?.amount) { :too_low } else { none }
+  if call.amount < @terms.asking(standing?.amount) { :refused(:too_low) } else { :live }
 }
 
 // What becomes of a log's written row. The auctioneer may use any client, and climb to the reserve.
@@ -160,7 +161,7 @@ fn Auction.written_move(self, call: Call, standing: Bid?) -> Move {
   if leads(call.paddle, standing) { return :refused(:already_leading) }
 
   asking = @terms.asking(standing?.amount)
-  if call.amount == asking { return :raise }
+  if call.amount == asking { return :at_asking }
   if call.amount > asking and call.amount == @terms.reserve { return :to_reserve }
   place = @book.find_where(order => order.paddle == call.paddle and order.limit() >= call.amount)
   takes_over = standing is some(bid)
@@ -180,10 +181,8 @@ fn Auction.answer(self, call: Call, standing: Bid?) -> Step {
     bid: Bid { paddle: call.paddle, amount: call.amount, channel: call.channel },
     move: if call.channel is :written {
       @written_move(call, standing)
-    } else if @refusal(call, standing) is some(reason) {
-      :refused(reason)
     } else {
-      :live
+      @live_move(call, standing)
     },
     is_call: true,
   }
@@ -211,12 +210,14 @@ pub fn Auction.run(self, max_steps: Size) -> Outcome? {
   // A seller isn't left with a lot that an absent client would have paid enough for. A log can
   // bring that about, and the lot is then queried.
   claim every at in 0..@book.size {
-    if result is some(outcome) and not @is_logged and @could_buy(at) { outcome.winner is not none }
+    if result is some(outcome) and not @is_logged and @written_bid_covers_lot(at) {
+      outcome.winner is not none
+    }
   }
 
   // Nor with one that a live bidder offered enough for, and could afford.
   claim every call in @calls {
-    if result is some(outcome) and @would_buy(call) { outcome.winner is not none }
+    if result is some(outcome) and @live_bid_covers_lot(call) { outcome.winner is not none }
   }
 
   // No lot sells for less than a bid that was taken.
@@ -246,7 +247,7 @@ pub fn Auction.run(self, max_steps: Size) -> Outcome? {
 
   var steps = List<Step>(), standing: Bid? = none, calls_heard = 0
   loop {
-    // Each step answers a call or raises the price, apart from one takeover at each price.
+    // Each step answers a call or takes the price higher, apart from one takeover at each price.
     decreases (
       @calls.size - calls_heard,
       Int.max_value() - (standing?.amount else 0),
@@ -279,7 +280,7 @@ pub fn Auction.run(self, max_steps: Size) -> Outcome? {
     invariant steps.count(step => step.is_call) == calls_heard <= @calls.size
     invariant @answers_calls(steps, calls_heard)
     invariant every call in @calls[..calls_heard] {
-      if @would_buy(call) {
+      if @live_bid_covers_lot(call) {
         standing is some(bid) and bid.amount >= (@terms.reserve else 0)
       }
     }

@@ -43,7 +43,7 @@ pub spec fn Auction.is_house_bid(self, step: Step) -> Bool {
   asking = @terms.asking(step.before?.amount)
   reserve = @terms.reserve else 0
   step.bid.channel is :written and match step.move {
-    :raise | :to_reserve => @book.first_where(
+    :at_asking | :to_reserve => @book.first_where(
       order => step.before?.paddle != order.paddle and order.allows(asking)
     ) is some(client)
       and step.bid.paddle == client.paddle
@@ -80,12 +80,6 @@ pub spec fn Auction.had_to_beat(self, bid: Bid, rival: Bid) -> Bool {
 
 pub spec fn Call.is_affordable(self) -> Bool { @amount <= (@budget_left else @amount) }
 
-pub spec fn Auction.would_buy(self, call: Call) -> Bool {
-  call.channel is not :written
-    and call.is_affordable()
-    and call.amount >= max(@terms.opening, @terms.reserve else 0)
-}
-
 // The call is recorded as it was made. It's taken unless there's a true reason to refuse it.
 pub spec fn Auction.is_answer(self, step: Step, call: Call) -> Bool {
   step.bid.paddle == call.paddle
@@ -108,7 +102,7 @@ pub spec fn Auction.is_live_answer(self, step: Step, call: Call) -> Bool {
     :refused(:over_budget) => not call.is_affordable()
     :refused(:already_leading) => is_needless
     :refused(:too_low) => not is_enough
-    :raise | :to_reserve | :priority | :refused(:over_maximum) | :refused(:wrong_price) => false
+    :at_asking | :to_reserve | :priority | :refused(:over_maximum) | :refused(:wrong_price) => false
   }
 }
 
@@ -128,7 +122,7 @@ pub spec fn Auction.is_written_answer(self, step: Step) -> Bool {
     :refused(:over_budget) => bid.amount <= client.maximum and not client.allows(bid.amount)
     :refused(:already_leading) => client.allows(bid.amount) and step.before?.paddle == bid.paddle
     :refused(:wrong_price) => may_bid and not (bid.amount == asking or is_reserve or takes_over)
-    :raise => may_bid and bid.amount == asking
+    :at_asking => may_bid and bid.amount == asking
     :to_reserve => may_bid and is_reserve
     :priority => may_bid and takes_over
     :live | :refused(:too_low) => false
@@ -171,16 +165,23 @@ pub spec fn Auction.is_settled(self, standing: Bid?) -> Bool {
 }
 
 // This written bid covers the opening price and the reserve.
-pub spec fn Auction.could_buy(self, at: Int) -> Bool {
+pub spec fn Auction.written_bid_covers_lot(self, at: Int) -> Bool {
   order = @book.get(at) else return false
   order.allows(@terms.opening) and order.allows(@terms.reserve else 0)
+}
+
+// This is a live bid that covers the opening price and the reserve, within its bidder's budget.
+pub spec fn Auction.live_bid_covers_lot(self, call: Call) -> Bool {
+  call.channel is not :written
+    and call.is_affordable()
+    and call.amount >= max(@terms.opening, @terms.reserve else 0)
 }
 
 // Nobody who could buy the lot is stuck in the lead below the reserve, or could take over there.
 spec fn Auction.reserve_is_in_reach(self, standing: Bid?) -> Bool {
   bid = standing else return true
   every at, order in @book {
-    if @could_buy(at) and bid.amount < (@terms.reserve else 0) {
+    if @written_bid_covers_lot(at) and bid.amount < (@terms.reserve else 0) {
       bid.paddle != order.paddle and not @has_priority(Bid { ..bid, paddle: order.paddle })
     }
   }

@@ -8,7 +8,7 @@ import ./sale { Lot, Recorded, Sale }
 
 pub fn explain_step(records: Sale, lot: Lot, played: PlayedLot, step: Step) -> Text {
   reason: Text = match step.move {
-    :raise | :live => explain_price(records, played, step)
+    :at_asking | :live => explain_price(records, played, step)
     :to_reserve => "Straight to the reserve, which is the least that can buy the lot."
     :priority => explain_priority(records, lot, played, step)
     :refused(refusal) => "Refused: {explain_refusal(records, played, step, refusal)}."

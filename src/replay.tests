@@ -80,13 +80,14 @@ test "the sample's steps, buyers and prices" {
   })
 
   expect stories == [
-    "12:900 to_reserve, 11:950 raise, 12:1000 raise, 11:1100 raise, 12:1200 raise, 11:1300 raise, "
-      + "12:1400 raise, 11:1500 raise, 12:1500 priority",
-    "14:2000 to_reserve, 12:2200 raise, 14:2400 raise, 21:2600 live, 14:2800 raise, 22:3000 live, "
-      + "14:3200 raise",
-    "14:1500 raise, 11:1600 raise, 14:1700 raise, 11:1800 raise, 14:1800 priority, 11:1900 raise",
-    "11:500 raise, 21:550 live, 11:600 raise, 22:650 live, 11:700 raise, 21:750 live",
-    "12:300 raise, 21:320 live, 12:340 raise, 21:400 live",
+    "12:900 to_reserve, 11:950 at_asking, 12:1000 at_asking, 11:1100 at_asking, 12:1200 at_asking, "
+      + "11:1300 at_asking, 12:1400 at_asking, 11:1500 at_asking, 12:1500 priority",
+    "14:2000 to_reserve, 12:2200 at_asking, 14:2400 at_asking, 21:2600 live, 14:2800 at_asking, "
+      + "22:3000 live, 14:3200 at_asking",
+    "14:1500 at_asking, 11:1600 at_asking, 14:1700 at_asking, 11:1800 at_asking, 14:1800 priority, "
+      + "11:1900 at_asking",
+    "11:500 at_asking, 21:550 live, 11:600 at_asking, 22:650 live, 11:700 at_asking, 21:750 live",
+    "12:300 at_asking, 21:320 live, 12:340 at_asking, 21:400 live",
     "23:2400 live, 22:2600 live, 21:2700 refused(too_low), 23:2800 live, 22:3000 live, "
       + "23:3200 refused(over_budget)",
   ]

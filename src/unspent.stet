@@ -30,14 +30,23 @@ pub spec fn lots_differ_only_in_unspent(
     })
     and every at, order in auction.book {
       twin = other.book[at]
-      is_untested = answer_alike(auction.terms, order, twin, standing_after(outcome.steps))
-        and every step in outcome.steps { answer_alike(auction.terms, order, twin, step.before) }
+      is_untested = agree_on_prices_in_play(
+        auction.terms,
+        order,
+        twin,
+        standing_after(outcome.steps),
+      )
+        and every step in outcome.steps {
+          agree_on_prices_in_play(auction.terms, order, twin, step.before)
+        }
+
       order.paddle == twin.paddle
         and (both_cover(outcome.winner, order, twin) or is_untested)
-        and every call in auction.calls { judge_alike(order, twin, call) }
+        and every call in auction.calls { agree_on_logged_row(order, twin, call) }
     }
 }
 
+// They're the winner's, and both cover the hammer price.
 pub spec fn both_cover(winner: Bid?, order: Order, twin: Order) -> Bool {
   winner is some(bid)
     and bid.paddle == order.paddle
@@ -45,14 +54,22 @@ pub spec fn both_cover(winner: Bid?, order: Order, twin: Order) -> Bool {
     and twin.allows(bid.amount)
 }
 
-pub spec fn answer_alike(terms: Terms, order: Order, twin: Order, standing: Bid?) -> Bool {
+// They give the same yes or no to the standing price, the asking price and the reserve.
+pub spec fn agree_on_prices_in_play(
+  terms: Terms,
+  order: Order,
+  twin: Order,
+  standing: Bid?,
+) -> Bool {
   (asking, reserve) = (terms.asking(standing?.amount), terms.reserve)
   order.allows(asking) == twin.allows(asking)
     and (if reserve is some(price) { order.allows(price) == twin.allows(price) })
     and if standing is some(bid) { order.allows(bid.amount) == twin.allows(bid.amount) }
 }
 
-pub spec fn judge_alike(order: Order, twin: Order, call: Call) -> Bool {
+// If this is a log's written row for their client, they give it the same yes or no, both by the
+// maximum and by the budget.
+pub spec fn agree_on_logged_row(order: Order, twin: Order, call: Call) -> Bool {
   if call.channel is :written and call.paddle == order.paddle {
     (call.amount <= order.maximum) == (call.amount <= twin.maximum)
       and order.allows(call.amount) == twin.allows(call.amount)

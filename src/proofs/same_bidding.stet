@@ -64,7 +64,7 @@ proof fn same_house_step(a: Auction, b: Auction, standing: Bid?, winner: Bid?) {
   require every at, order in a.book {
     order.paddle == b.book[at].paddle
       and (unspent.both_cover(winner, order, b.book[at])
-        or unspent.answer_alike(a.terms, order, b.book[at], standing))
+        or unspent.agree_on_prices_in_play(a.terms, order, b.book[at], standing))
   }
 
   require if winner is some(bid) {
