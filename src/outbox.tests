@@ -92,7 +92,7 @@ test "a save takes the lowest number for which neither name is taken" {
 test "a folder that takes the finished name during a save is left alone" {
   io.make_folders("sale")
   number = make_unfinished_folder("sale")
-  save_letter("sale", number, 2, "Dear Bo")
+  save_file("sale", number, :letter(2), "Dear Bo")
   io.make_folders("sale/notes-1")
   io.make_folders("sale/notes-2-unfinished")
   expect mark_finished("sale", number) == "notes-3"
