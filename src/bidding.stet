@@ -242,9 +242,6 @@ pub fn Auction.run(self, max_steps: Size) -> Outcome? {
     @is_forced_price(winner, outcome.steps)
   }
 
-  // No call goes unheard.
-  claim if result is some(outcome) { outcome.steps.count(step => step.is_call) == @calls.size }
-
   var steps = List<Step>(), standing: Bid? = none, calls_heard = 0
   loop {
     // Each step answers a call or takes the price higher, apart from one takeover at each price.

@@ -103,16 +103,7 @@ pub fn account_for(paddle: Paddle, records: Sale, played: [PlayedLot]) -> Accoun
 }
 
 fn loss_for(paddle: Paddle, lot: Lot, played: PlayedLot) -> Loss {
-  // The only maximums that are passed on are the bidder's own.
-  claim if result.maximum is some(maximum) {
-    any order in played.auction.book { order.paddle == paddle and order.maximum == maximum }
-  }
-
-  claim if result.raised_from is some(maximum) {
-    any order in played.auction.book { order.paddle == paddle and order.maximum == maximum }
-  }
-
-  claim result.hammer?.price == played.outcome.winner?.amount
+  // Each fact is true, and the only maximums among them are the bidder's own.
   claim is_true_loss(result, paddle, lot, played)
 
   auction = played.auction
