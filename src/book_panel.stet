@@ -1,11 +1,9 @@
 // The panel that gives a lot's terms, and lists its written bids.
 import unicode
 import extra/term_ui as ui
-import extra/tui { Style }
 import ./app { App }
 import ./bidding { Order }
-import ./commentary
-import ./marks
+import ./commentary { Status }
 
 table Column | title: Str {
   client     | "Earliest first"
@@ -14,6 +12,8 @@ table Column | title: Str {
   budget     | "Budget left"
   status     | "Now"
 }
+
+const raised_words = "raised"
 
 // A longer book scrolls, to leave room for the bidding.
 const clients_shown = 4
@@ -60,18 +60,18 @@ fn cell(state: App, order: Order, column: Column) -> Text {
   played = state.played[state.lot_at]
   match column {
     :client => state.records.name_of(order.paddle)
-    :raised => if played.auction.raised_from(order.paddle) is none { "" } else { "raised" }
+    :raised => if played.auction.raised_from(order.paddle) is none { "" } else { raised_words }
     :maximum => state.records.money(order.maximum)
     :budget => if order.budget_left is some(left) { state.records.money(left) } else { "-" }
-    :status => commentary.order_status(played, order, state.steps_shown())
+    :status => commentary.order_status(played, order, state.steps_shown()).words
   }
 }
 
 // How narrow a column can be for these orders, whichever step is shown.
 fn least_width(state: App, orders: [Order], column: Column) -> Size {
   widths = match column {
-    :raised => return "raised".size
-    :status => return "out: budget".size
+    :raised => return unicode.display_width(raised_words)
+    :status => Status.all.map(status => unicode.display_width(status.words))
     :client => orders.map(order => least_name_width(cell(state, order, column)))
     :maximum | :budget => orders.map(order => unicode.display_width(cell(state, order, column)))
   }
@@ -114,6 +114,10 @@ fn two_lines_each(state: App, orders: [Order], selected: Size) -> Size {
   })
 }
 
+// If there isn't room for both, it's the text that's cut.
 fn beside_amount(text: Str, state: App, order: Order, amount: Column) {
-  marks.label(text, "{amount.title} {cell(state, order, amount)}", mark_style: Style {})
+  ui.row(gap: 1, () => {
+    ui.label(text, width: :fill)
+    ui.label("{amount.title} {cell(state, order, amount)}")
+  })
 }

@@ -50,19 +50,27 @@ pub table explain_query(reason: Reason) -> Str {
   :left_unsold => "it's left unsold, although a written bid covered the opening price and the reserve"
 }
 
-// Says in a word or two where a written bid is after this many steps.
-pub fn order_status(played: PlayedLot, order: Order, steps_done: Size) -> Str {
+pub table Status | words: Str {
+  leading        | "leading"
+  can_match      | "can match"
+  can_bid        | "can bid"
+  out_at_maximum | "out: max"
+  out_of_budget  | "out: budget"
+}
+
+// Where a written bid is after this many steps.
+pub fn order_status(played: PlayedLot, order: Order, steps_done: Size) -> Status {
   standing = played.outcome.standing(steps_done)
-  if standing?.paddle == order.paddle { return "leading" }
-  if takes_over(order.paddle, played.outcome.steps[steps_done..]) { return "can match" }
+  if standing?.paddle == order.paddle { return :leading }
+  if takes_over(order.paddle, played.outcome.steps[steps_done..]) { return :can_match }
 
   asking = played.auction.terms.asking(standing?.amount)
   if order.maximum < asking {
-    "out: max"
+    :out_at_maximum
   } else if order.limit() < asking {
-    "out: budget"
+    :out_of_budget
   } else {
-    "can bid"
+    :can_bid
   }
 }
 

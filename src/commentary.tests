@@ -131,20 +131,20 @@ test "an unsold lot says what it fell short of" {
 test "a written bid's status says what has stopped it" {
   played =
     replay.play(sale_of([samples.lot([(1, 900), (2, 550), (3, 900), (4, 900)])], [(3, 550)]))[0]
-  statuses = played.auction.book.map(order => order_status(played, order, 1))
+  statuses = played.auction.book.map(order => order_status(played, order, 1).words)
   expect statuses == ["leading", "out: max", "out: budget", "can bid"]
 }
 
 test "an earlier bid that's about to take over at its maximum isn't shown as out" {
   played = replay.play(sale_of([samples.lot([(1, 600), (2, 600)])]))[0]
   expect played.outcome.winner?.paddle == 1
-  expect order_status(played, played.auction.book[0], 2) == "can match"
+  expect order_status(played, played.auction.book[0], 2).words == "can match"
 }
 
 test "with a log, an earlier bid can match only if it goes on to take over" {
   (next, status) = each(((1, 500), "can match"), ((3, 500), "can match"), ((3, 600), "out: max"))
   played = replay.play(sale_with_log([logged([(1, 500), (2, 500)], [(2, 500), next])]))[0]
-  expect order_status(played, played.auction.book[0], 1) == status
+  expect order_status(played, played.auction.book[0], 1).words == status
 }
 
 fn house_bids_for(paddle: Paddle, steps: [Step]) -> Bool {
@@ -182,7 +182,7 @@ test "what the screen says of a written bid is borne out by the rest of the lot"
       steps = played.outcome.steps
       for done in 0..=steps.size {
         for order in played.auction.latest_orders() {
-          status = order_status(played, order, done)
+          status = order_status(played, order, done).words
           expect (seed, status, is_borne_out(status, played, order, done)) == (seed, status, true)
         }
       }
