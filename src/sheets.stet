@@ -41,7 +41,7 @@ pub fn decode(sheet: Sheet, contents: [u8]) -> Str {
 }
 
 pub fn read_sale<E>(exists: fn(Sheet) -> Bool fails E, text_of: fn(Sheet) -> Text fails E) -> Sale {
-  heading = read_heading(text_of(:sale))
+  sale_row = read_sale_row(text_of(:sale))
   increments = read_increments(text_of(:increments))
   bidders = read_bidders(text_of(:bidders))
   var lots = read_lots(text_of(:lots))
@@ -59,9 +59,9 @@ pub fn read_sale<E>(exists: fn(Sheet) -> Bool fails E, text_of: fn(Sheet) -> Tex
   add_calls(edit lots, bidders, calls, text_of(calls))
   if has_results { add_results(edit lots, bidders, text_of(:results)) }
   Sale {
-    house: heading.house,
-    title: heading.title,
-    currency: heading.currency,
+    house: sale_row.house,
+    title: sale_row.title,
+    currency: sale_row.currency,
     increments,
     bidders,
     lots: lots.values(),
@@ -69,50 +69,59 @@ pub fn read_sale<E>(exists: fn(Sheet) -> Bool fails E, text_of: fn(Sheet) -> Tex
   }
 }
 
-// Returns the line below the headings, where the first row belongs.
-fn each_row<Row: csv.Csv + Owned>(sheet: Sheet, text: Str, handle: fn(Row) fails BadRow) -> Int {
-  {
-    var reader = csv.named_reader(text, ',')
-    reader.rename_columns(name => name.trim().lower_ascii())
-    headings_line = reader.line
+// Reads the headings, and stops before the first row.
+fn read_headings(sheet: Sheet, text: Str) -> csv.Reader {
+  var reader = csv.named_reader(text, ',') catch e { fail malformed(sheet, e) }
+  reader.rename_columns(name => name.trim().lower_ascii()) catch e { fail malformed(sheet, e) }
+  reader
+}
 
-    // Without this, a file with one bid and no headings would be read as having no bids.
-    for name in csv.column_names<Row>() {
-      if not reader.names.has(name) {
-        fail Mistake { sheet, line: headings_line, message: "there's no column headed {name}" }
-      }
+fn each_row<Row: csv.Csv + Owned>(sheet: Sheet, text: Str, handle: fn(Row) fails BadRow) {
+  var reader = read_headings(sheet, text)
+
+  // Without this, a file with one bid and no headings would be read as having no bids.
+  for name in csv.column_names<Row>() {
+    if not reader.names.has(name) {
+      fail Mistake { sheet, line: reader.line, message: "there's no column headed {name}" }
+    }
+  }
+
+  loop {
+    has_row = reader.next() catch e { fail malformed(sheet, e) }
+    if not has_row { return }
+    if reader.row.all(cell => cell.is_blank()) { continue }
+    row = reader.decode<Row>(csv.RecordOptions { trim_cells: true }) catch e {
+      fail Mistake { sheet, line: e.line, message: "{e.column} {e.message}" }
     }
 
-    while reader.next() {
-      if reader.row.all(cell => cell.is_blank()) { continue }
-      row = reader.decode<Row>(csv.RecordOptions { trim_cells: true }) catch e {
-        fail Mistake { sheet, line: e.line, message: "{e.column} {e.message}" }
-      }
-
-      handle(row) catch e {
-        fail Mistake { sheet, line: reader.line, message: e.message }
-      }
+    handle(row) catch e {
+      fail Mistake { sheet, line: reader.line, message: e.message }
     }
-
-    headings_line + 1
-  } catch csv.ParseError(e) {
-    fail Mistake { sheet, line: e.line, message: "{e.kind.message()}" }
   }
 }
 
-fn read_heading(text: Str) -> SaleRow {
-  var heading: SaleRow? = none
-  first_line = each_row<SaleRow>(:sale, text, row => {
-    if heading is not none { fail BadRow { message: "there can be only one sale" } }
-    heading = row
+fn malformed(sheet: Sheet, error: csv.ParseError) -> Mistake {
+  Mistake { sheet, line: error.line, message: "{error.kind.message()}" }
+}
+
+// A file that has no rows is at fault on the line below its headings, where the first belongs.
+fn missing_row(sheet: Sheet, text: Str, message: Str) -> Mistake {
+  Mistake { sheet, line: read_headings(sheet, text).line + 1, message }
+}
+
+fn read_sale_row(text: Str) -> SaleRow {
+  var found: SaleRow? = none
+  each_row<SaleRow>(:sale, text, row => {
+    if found is not none { fail BadRow { message: "there can be only one sale" } }
+    found = row
   })
 
-  heading else fail Mistake { sheet: :sale, line: first_line, message: "the sale's row is missing" }
+  found else fail missing_row(:sale, text, "the sale's row is missing")
 }
 
 fn read_increments(text: Str) -> Increments {
   var found: Increments? = none
-  first_line = each_row<IncrementRow>(:increments, text, row => {
+  each_row<IncrementRow>(:increments, text, row => {
     if edit found is some(increments) {
       if row.from <= (increments.bands.last()?.from else 0) {
         fail BadRow { message: "from must be higher than in the row above" }
@@ -129,13 +138,12 @@ fn read_increments(text: Str) -> Increments {
     }
   })
 
-  found
-    else fail Mistake { sheet: :increments, line: first_line, message: "there are no increments" }
+  found else fail missing_row(:increments, text, "there are no increments")
 }
 
 fn read_bidders(text: Str) -> Map<Paddle, Bidder> {
   var bidders = Map<Paddle, Bidder>()
-  _ = each_row<BidderRow>(:bidders, text, row => {
+  each_row<BidderRow>(:bidders, text, row => {
     if bidders.has(row.paddle) {
       fail BadRow { message: "paddle {row.paddle} is listed twice" }
     }
@@ -148,7 +156,7 @@ fn read_bidders(text: Str) -> Map<Paddle, Bidder> {
 
 fn read_lots(text: Str) -> Map<Text, Lot> {
   var lots = Map<Text, Lot>()
-  first_line = each_row<LotRow>(:lots, text, row => {
+  each_row<LotRow>(:lots, text, row => {
     if lots.has(row.lot) { fail BadRow { message: "lot {row.lot} is listed twice" } }
     lots[row.lot] = Lot {
       number: row.lot,
@@ -158,10 +166,7 @@ fn read_lots(text: Str) -> Map<Text, Lot> {
     }
   })
 
-  if lots.is_empty() {
-    fail Mistake { sheet: :lots, line: first_line, message: "there are no lots" }
-  }
-
+  if lots.is_empty() { fail missing_row(:lots, text, "there are no lots") }
   lots
 }
 
@@ -180,7 +185,7 @@ fn parse_received(text: Str) -> Moment? {
 }
 
 fn add_written(edit lots: Map<Text, Lot>, bidders: Map<Paddle, Bidder>, text: Str) {
-  _ = each_row<WrittenRow>(:written, text, row => {
+  each_row<WrittenRow>(:written, text, row => {
     edit lot = lots.get(row.lot) else fail unknown_lot(row.lot)
     check_paddle(bidders, row.paddle)
     received = parse_received(row.received)
@@ -202,7 +207,7 @@ fn add_written(edit lots: Map<Text, Lot>, bidders: Map<Paddle, Bidder>, text: St
 
 // Reads live.csv or log.csv, which have the same columns.
 fn add_calls(edit lots: Map<Text, Lot>, bidders: Map<Paddle, Bidder>, sheet: Sheet, text: Str) {
-  _ = each_row<CallRow>(sheet, text, row => {
+  each_row<CallRow>(sheet, text, row => {
     edit lot = lots.get(row.lot) else fail unknown_lot(row.lot)
     check_paddle(bidders, row.paddle)
     channel: Channel = match row.via.lower_ascii() {
@@ -222,7 +227,7 @@ fn add_calls(edit lots: Map<Text, Lot>, bidders: Map<Paddle, Bidder>, sheet: She
 }
 
 fn add_results(edit lots: Map<Text, Lot>, bidders: Map<Paddle, Bidder>, text: Str) {
-  _ = each_row<ResultRow>(:results, text, row => {
+  each_row<ResultRow>(:results, text, row => {
     edit lot = lots.get(row.lot) else fail unknown_lot(row.lot)
     if lot.recorded is not none { fail BadRow { message: "lot {row.lot} is listed twice" } }
     lot.recorded = match (row.paddle, row.price) {
