@@ -42,7 +42,8 @@ These are the ones that neither SPEC.md nor README.md gives.
   not just the earliest.
 - A refused bid or row is shown as refused. It changes nothing, and never counts later.
 - A client's latest maximum is the one that counts, for going straight to the reserve and for a
-  log's rows too. "Earlier" and "later" always go by the rank that a raise has in README.md.
+  log's rows too. In these rules, in the notes and for a takeover in a log, "earlier" and "later" go
+  by a client's rank at that price, which README.md explains.
 
 ### The screen
 - A bid at the asking price is called a short step if it's less than the standing bid's increment
