@@ -183,7 +183,7 @@ saved note or a held one.
 
 **Notes are written from true facts.** Everyone who lost a lot in the replay has a draft unless
 their note is held, and nobody else does. Its facts are a true and complete list of the lots that
-they lost and bought, and without a log they have no standing bid's figure. For a saved note, they
+they lost and bought. Without a log, the facts have no standing bid's figure. For a saved note, they
 also agree with the results on whether each lot sold, its price, and what the reader bought.
 
 **Notes keep secrets.** No reserve, and nobody else's name, maximum or budget, changes a letter of a
